@@ -1,0 +1,124 @@
+// The rules of one week: who may do what on each day, and what it scores.
+import ./timetable { Day, Timetable }
+
+pub const stake = 5  // What an accusation wins if it's right, and loses if it's wrong.
+
+pub type Side = teacher | class
+
+pub fn Side.rival(self) -> Side {
+  if self is :teacher { :class } else { :teacher }
+}
+
+pub table Move | side: Side {
+  test         | :teacher
+  wait         | :teacher
+  cram         | :class
+  rest         | :class
+  accuse       | :class
+}
+
+// What both sides did on one day.
+pub data Turn { teacher: Move, class: Move } where teacher.side == :teacher and class.side == :class
+
+// Pairs a move of each side, given in either order.
+pub fn Turn.of(one: Move, other: Move) -> Turn {
+  require one.side != other.side
+
+  if one.side is :teacher {
+    Turn { teacher: one, class: other }
+  } else {
+    Turn { teacher: other, class: one }
+  }
+}
+
+pub fn Turn.move_of(self, side: Side) -> Move {
+  if side is :teacher { @teacher } else { @class }
+}
+
+// The morning of a day with the exam still to come. Nothing else from the past affects the rest of
+// the week.
+pub data Situation { day: Day, has_accusation: Bool }
+
+pub const week_start = Situation { day: :monday, has_accusation: true }
+
+pub fn Situation.allows(self, move: Move) -> Bool {
+  match move {
+    :test | :rest => true
+    :wait | :cram => @day != :friday
+    :accuse => @day != :friday and @has_accusation
+  }
+}
+
+pub fn Situation.moves(self, side: Side) -> List<Move> {
+  Move.all.filter(move => move.side == side and @allows(move))
+}
+
+// Returns the next morning's situation, or none if the turn was the exam.
+pub fn Situation.after(self, turn: Turn) -> Situation? {
+  require @allows(turn.teacher) and @allows(turn.class)
+
+  if turn.teacher is :test { return none }
+  day = @day.next else panic("nobody waits on Friday")
+  Situation { day, has_accusation: @has_accusation and turn.class != :accuse }
+}
+
+pub data Score { teacher: Int = 0, class: Int = 0 }
+
+// The teacher plays to raise this, and the class to lower it.
+pub fn Score.lead(self) -> Int { @teacher - @class }
+
+pub fn Score.plus(self, other: Score) -> Score {
+  Score { teacher: @teacher + other.teacher, class: @class + other.class }
+}
+
+pub fn score(timetable: Timetable, day: Day, turn: Turn) -> Score {
+  // An expected exam scores nothing, and any other scores its subject's worth.
+  claim if turn.teacher is :test {
+    is_expected = day is :friday or turn.class is :cram | :accuse
+    result.teacher == if is_expected { 0 } else { timetable.lesson(day).subject.worth }
+  }
+
+  // No points are ever taken away, and the class scores only by a right accusation.
+  claim result.teacher >= 0 and result.class >= 0
+  claim if result.class > 0 { turn.teacher is :test and turn.class is :accuse }
+
+  if day is :friday { return Score {} }
+  lesson = timetable.lesson(day)
+  match (turn.teacher, turn.class) {
+    (:test, :rest) => Score { teacher: lesson.subject.worth }
+    (:test, :accuse) => Score { class: stake }
+    (:wait, :cram) => Score { teacher: lesson.fatigue }
+    (:wait, :accuse) => Score { teacher: stake }
+    else => Score {}
+  }
+}
+
+// `today` is none once the week is over.
+pub type Week { pub readonly turns: List<Turn> = [], pub readonly today: Situation? = week_start }
+  // A finished week has had exactly one exam, and an unfinished one has had none.
+  claim @turns.count(turn => turn.teacher is :test) == if @today is none { 1 } else { 0 }
+  // Each day has one turn, so the week is over by Friday.
+  claim @turns.size <= 5
+  claim if @today is some(today) { @turns.size == Int(today.day) }
+  // The class accuses at most once.
+  claim @turns.count(turn => turn.class is :accuse) <= 1
+  claim if @today is some(today) {
+    today.has_accusation == (@turns.count(turn => turn.class is :accuse) == 0)
+  }
+
+pub fn Week.new() -> Week { Week {} }
+
+pub fn Week.play(edit self, turn: Turn) {
+  require @today is some(today) and today.allows(turn.teacher) and today.allows(turn.class)
+  claim @turns == old @turns + [turn]
+
+  situation = @today else panic("the week isn't over")
+  @today = situation.after(turn)
+  @turns.push(turn)
+}
+
+pub fn Week.score(self, timetable: Timetable) -> Score {
+  var total = Score {}
+  for at, turn in @turns { total = total.plus(score(timetable, Day.all[at], turn)) }
+  total
+}
