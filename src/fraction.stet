@@ -1,0 +1,80 @@
+// Exact fractions. They have no size limit, since a long term's habits outgrow an Int.
+import big { Integer }
+
+// It's kept in lowest terms, so `==` compares values.
+pub type Fraction { pub readonly numerator: Integer, pub readonly denominator: Integer }
+  claim @denominator.value() > 0
+
+pub spec fn Fraction.equals(self, numerator: Int, denominator: Int) -> Bool {
+  @numerator.value() * denominator == numerator * @denominator.value()
+}
+
+pub fn Fraction.new(numerator: Int, denominator: Int = 1) -> Fraction {
+  require denominator > 0
+  claim result.equals(numerator, denominator)
+
+  in_lowest_terms(Integer.from_int(numerator), Integer.from_int(denominator))
+}
+
+fn in_lowest_terms(numerator: Integer, denominator: Integer) -> Fraction {
+  proved require denominator.value() > 0
+  claim result.equals(numerator.value(), denominator.value())
+
+  divisor = numerator.magnitude.gcd(denominator.magnitude).to_integer()
+  Fraction {
+    numerator: divide_exactly(numerator, divisor),
+    denominator: divide_exactly(denominator, divisor),
+  }
+}
+
+fn divide_exactly(number: Integer, divisor: Integer) -> Integer {
+  claim result.value() * divisor.value() == number.value()
+
+  division = number.div_rem_truncated(divisor) else panic("a common divisor isn't zero")
+  if not division.remainder.is_zero() { panic("a common divisor leaves no remainder") }
+  division.quotient
+}
+
+pub fn Fraction.plus(self, other: Fraction) -> Fraction {
+  in_lowest_terms(
+    @numerator.mul(other.denominator).add(other.numerator.mul(@denominator)),
+    @denominator.mul(other.denominator),
+  )
+}
+
+pub fn Fraction.minus(self, other: Fraction) -> Fraction { @plus(other.times(Fraction(-1))) }
+
+pub fn Fraction.times(self, other: Fraction) -> Fraction {
+  in_lowest_terms(@numerator.mul(other.numerator), @denominator.mul(other.denominator))
+}
+
+pub fn Fraction.exceeds(self, other: Fraction) -> Bool {
+  @numerator.mul(other.denominator).compare(other.numerator.mul(@denominator)) > 0
+}
+
+// Returns the nearest whole number. Halves go away from zero.
+pub fn Fraction.rounded(self) -> Int {
+  nearest = @numerator.div_rounded(@denominator, :half_up) else panic("a denominator isn't zero")
+  nearest.to_int() else panic("the game's numbers fit in an Int")
+}
+
+// Such as "2/7" or "3".
+pub fn Fraction.exact(self) -> Text {
+  if @denominator == Integer.from_int(1) { "{@numerator}" } else { "{@numerator}/{@denominator}" }
+}
+
+// Such as "0.29".
+pub fn Fraction.decimal(self) -> Text {
+  hundredths = @times(Fraction(100)).rounded()
+  sign = if hundredths < 0 { "-" } else { "" }
+  "{sign}{hundredths.abs() / 100}.{(hundredths.abs() % 100).zero_pad(2)}"
+}
+
+// Such as "29%". Only what's impossible is "0%", and only what's certain is "100%".
+pub fn Fraction.percent(self) -> Text {
+  match @times(Fraction(100)).rounded() {
+    0 if self != Fraction(0) => "<1%"
+    100 if self != Fraction(1) => ">99%"
+    hundredths => "{hundredths}%"
+  }
+}

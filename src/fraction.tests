@@ -1,0 +1,27 @@
+expect Fraction(6, 21).exact() == "2/7"
+expect Fraction(-6, 2).exact() == "-3"
+expect Fraction(0, 9).exact() == "0"
+expect Fraction(2, 7).decimal() == "0.29"
+expect Fraction(-1, 8).decimal() == "-0.13"
+expect Fraction(-1, 1000).decimal() == "0.00"
+expect Fraction(12).decimal() == "12.00"
+expect Fraction(2, 7).percent() == "29%"
+expect Fraction(0).percent() == "0%" and Fraction(1, 999).percent() == "<1%"
+expect Fraction(1).percent() == "100%" and Fraction(998, 999).percent() == ">99%"
+
+type Denominator = Int where 1 <= it <= 60_000
+
+test "arithmetic follows the school rules" (top: i16, b: Denominator, other: i16, d: Denominator) {
+  a = Int(top)
+  c = Int(other)
+  expect Fraction(a, b).plus(Fraction(c, d)) == Fraction(a * d + c * b, b * d)
+  expect Fraction(a, b).minus(Fraction(c, d)) == Fraction(a * d - c * b, b * d)
+  expect Fraction(a, b).times(Fraction(c, d)) == Fraction(a * c, b * d)
+  expect Fraction(a, b).exceeds(Fraction(c, d)) == (a * d > c * b)
+}
+
+test "a fraction can outgrow an Int and come back" {
+  tiny = Fraction(1, Int.max_value())
+  huge = Fraction(Int.max_value())
+  expect tiny.times(tiny).times(tiny).times(huge).times(huge) == tiny
+}
