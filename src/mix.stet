@@ -1,0 +1,62 @@
+// Chances for a few choices, as a hat of tickets: choice i has weights[i] of the tickets.
+import random { Rng }
+import ./fraction { Fraction }
+
+pub type Mix { pub readonly weights: List<Int>, pub readonly total: Int }
+  // The chances, weights[i] / total, are never negative and add up to one.
+  claim every weight in @weights { weight >= 0 }
+  claim @weights.sum() == @total and @total > 0
+
+// Returns none if a weight is negative, or if there are no tickets.
+pub fn Mix.of(weights: [Int]) -> Mix? {
+  claim (result is not none) == (weights.all(weight => weight >= 0) and weights.sum() > 0)
+  claim if result is some(mix) { mix.weights == weights }
+
+  if weights.any(weight => weight < 0) { return none }
+  total = weights.sum()
+  if total == 0 { return none }
+  Mix { weights: copy weights, total }
+}
+
+pub fn Mix.chance(self, choice: Size) -> Fraction {
+  require choice < @weights.size
+  claim result.equals(@weights[choice], @total)
+
+  Fraction(@weights[choice], @total)
+}
+
+// Returns the mean of `value` over the choices, weighted by their chances.
+pub fn Mix.average(self, value: fn(Size) -> Fraction) -> Fraction {
+  var mean = Fraction(0)
+  for choice in 0..@weights.size { mean = mean.plus(@chance(choice).times(value(choice))) }
+  mean
+}
+
+// Each choice holds one run of tickets, which is as long as its weight.
+spec fn Mix.holds(self, choice: Int, ticket: Int) -> Bool {
+  0 <= choice < @weights.size
+    and @weights[..choice].sum() <= ticket < @weights[..choice].sum() + @weights[choice]
+}
+
+fn Mix.holder_of(self, ticket: Int) -> Size {
+  require 0 <= ticket < @total
+  claim @holds(result, ticket)
+
+  var left = ticket
+  for choice, weight in @weights {
+    invariant left >= 0 and left == ticket - @weights[..choice].sum()
+
+    if left < weight { return choice }
+    left -= weight
+  }
+
+  panic("every ticket has a holder")
+}
+
+// Draws with whole numbers, so the chances aren't rounded.
+pub fn Mix.draw(self, edit dice: Rng) -> Size {
+  claim last Rng.below(_, tickets) returned ticket and tickets == @total and @holds(result, ticket)
+  claim result < @weights.size and @weights[result] > 0
+
+  @holder_of(dice.below(@total))
+}
