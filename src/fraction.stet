@@ -42,10 +42,23 @@ pub fn Fraction.plus(self, other: Fraction) -> Fraction {
   )
 }
 
-pub fn Fraction.minus(self, other: Fraction) -> Fraction { @plus(other.times(Fraction(-1))) }
+pub fn Fraction.negated(self) -> Fraction {
+  Fraction { numerator: @numerator.neg(), denominator: @denominator }
+}
+
+pub fn Fraction.minus(self, other: Fraction) -> Fraction { @plus(other.negated()) }
 
 pub fn Fraction.times(self, other: Fraction) -> Fraction {
   in_lowest_terms(@numerator.mul(other.numerator), @denominator.mul(other.denominator))
+}
+
+// Returns none if `divisor` is zero.
+pub fn Fraction.divided_by(self, divisor: Fraction) -> Fraction? {
+  if divisor.numerator.is_zero() { return none }
+  in_lowest_terms(
+    @numerator.mul(divisor.denominator).mul_int(divisor.numerator.sign()),
+    @denominator.mul(divisor.numerator.abs()),
+  )
 }
 
 pub fn Fraction.exceeds(self, other: Fraction) -> Bool {

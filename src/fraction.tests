@@ -17,6 +17,8 @@ test "arithmetic follows the school rules" (top: i16, b: Denominator, other: i16
   expect Fraction(a, b).plus(Fraction(c, d)) == Fraction(a * d + c * b, b * d)
   expect Fraction(a, b).minus(Fraction(c, d)) == Fraction(a * d - c * b, b * d)
   expect Fraction(a, b).times(Fraction(c, d)) == Fraction(a * c, b * d)
+  quotient = Fraction(a, b).divided_by(Fraction(c, d))
+  expect quotient?.times(Fraction(c, d)) == if c == 0 { none } else { some(Fraction(a, b)) }
   expect Fraction(a, b).exceeds(Fraction(c, d)) == (a * d > c * b)
 }
 

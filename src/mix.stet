@@ -18,6 +18,15 @@ pub fn Mix.of(weights: [Int]) -> Mix? {
   Mix { weights: copy weights, total }
 }
 
+// Always makes this one of `count` choices.
+pub fn Mix.only(choice: Size, count: Size) -> Mix {
+  require choice < count
+
+  var weights = List.filled(count, 0)
+  weights[choice] = 1
+  Mix { weights, total: 1 }
+}
+
 pub fn Mix.chance(self, choice: Size) -> Fraction {
   require choice < @weights.size
   claim result.equals(@weights[choice], @total)
