@@ -41,6 +41,11 @@ pub data Situation { day: Day, has_accusation: Bool }
 
 pub const week_start = Situation { day: :monday, has_accusation: true }
 
+// Every situation that a week can reach, from Monday to Friday.
+pub const situations: List<Situation> = Day.all
+  .flat_map(day => [true, false].map(has_accusation => Situation { day, has_accusation }))
+  .filter(situation => situation.day != :monday or situation.has_accusation)
+
 pub fn Situation.allows(self, move: Move) -> Bool {
   match move {
     :test | :rest => true

@@ -1,0 +1,82 @@
+// A slow model of the week for other tests, written from the rules in README.md. It tries whole
+// weeks from Monday forward, and calls neither the scoring nor the backward search.
+import ./fraction { Fraction }
+import ./mix { Mix }
+import ./rules { Situation }
+import ./timetable { Day, Timetable }
+
+// Chances for test and wait, or for cram, rest and (while it lasts) accuse.
+pub type Strategy = Map<Situation, Mix>
+
+const test = 0
+const cram = 0
+const rest = 1
+const accuse = 2
+
+// The teacher's average lead from this day on.
+fn lead(
+  timetable: Timetable,
+  teacher: Strategy,
+  class: Strategy,
+  day: Int,
+  can_accuse: Bool,
+) -> Fraction {
+  if day == 4 { return Fraction(0) }
+  lesson = timetable.lessons[day]
+  today = Situation { day: Day.all[day], has_accusation: can_accuse }
+  var mean = Fraction(0)
+  for row, row_weight in teacher[today].weights {
+    for column, column_weight in class[today].weights {
+      if row_weight == 0 or column_weight == 0 { continue }
+      outcome = if row == test {
+        Fraction(
+          if column == rest { lesson.subject.worth } else if column == cram { 0 } else { -5 }
+        )
+      } else {
+        Fraction(if column == rest { 0 } else if column == cram { lesson.fatigue } else { 5 })
+          .plus(lead(timetable, teacher, class, day + 1, can_accuse and column != accuse))
+      }
+
+      chance = Fraction(row_weight, teacher[today].total)
+        .times(Fraction(column_weight, class[today].total))
+      mean = mean.plus(chance.times(outcome))
+    }
+  }
+
+  mean
+}
+
+pub fn average_lead(timetable: Timetable, teacher: Strategy, class: Strategy) -> Fraction {
+  lead(timetable, teacher, class, 0, true)
+}
+
+// Every way of playing that leaves nothing to chance.
+fn fixed_strategies(choices: fn(Bool) -> Size) -> List<Strategy> {
+  var strategies: List<Strategy> = [Map()]
+  for day in Day.all[..4] {
+    for has_accusation in [true, false] {
+      if day is :monday and not has_accusation { continue }
+      count = choices(has_accusation)
+      strategies = strategies.flat_map(strategy => List.filled_by(count, choice => {
+        var longer = copy strategy
+        longer[Situation { day, has_accusation }] = Mix.only(choice, count)
+        longer
+      }))
+    }
+  }
+
+  strategies
+}
+
+// The highest average lead that any teacher can get against this class.
+pub fn highest_lead(timetable: Timetable, class: Strategy) -> Fraction {
+  leads = fixed_strategies(_ => 2).map(teacher => average_lead(timetable, teacher, class))
+  leads.first_where(one => not leads.any(other => other.exceeds(one))) else panic("one is highest")
+}
+
+// The lowest average lead that any class can hold this teacher to.
+pub fn lowest_lead(timetable: Timetable, teacher: Strategy) -> Fraction {
+  classes = fixed_strategies(can_accuse => if can_accuse { 3 } else { 2 })
+  leads = classes.map(class => average_lead(timetable, teacher, class))
+  leads.first_where(one => not leads.any(other => one.exceeds(other))) else panic("one is lowest")
+}
