@@ -1,23 +1,46 @@
 import cli
+import io
 import ./plan { Plan }
+import ./player
+import ./rules { Side }
 import ./screens
+import ./term
 import ./timetable { Timetable }
+
+// Moves are read nowhere but in `play_day`, whose claims put the computer's draw first.
+claim never uses Stdin except [term.play_day, player.ask_side]
 
 const fresh_seeds = 1_000_000  // Few enough that a seed is easy to type in again.
 
+type Weeks = Int where it >= 1, "has to be at least 1"
+
 // A guessing contest between a teacher, who must hold one exam a week, and a class.
 data Options {
-  seed: Int?,  // repeat the timetable and the dice of an earlier term
-  key: Bool,   // print the timetable and its answer key, and don't play
+  side: Side?,       // the side that you play; you're asked if it's left out
+  weeks: Weeks = 8,  // the length of the term
+  seed: Int?,        // repeat the timetable and the dice of an earlier term
+  key: Bool,         // print the timetable and its answer key, and don't play
 }
 
-Options is cli.Cli { seed as "--seed N" }
+Options is cli.Cli { side as "--side", weeks as "--weeks N", seed as "--seed N" }
+
+fn run(options: Options) {
+  seed = options.seed else Random.below(fresh_seeds)
+  plan = Plan(Timetable.from_seed(seed))
+  Console.print("{screens.timetable_text(plan.timetable)}\n")
+  if options.key {
+    Console.print(screens.answer_key(plan))
+  } else {
+    side = options.side else (player.ask_side() catch player.Quit(_) { return })
+    term.play(plan, side, seed, options.weeks)
+  }
+
+  // The seed gives away the computer's draws, so it's kept back until the end.
+  Console.print("\nTo play this term again, use --seed {seed}.")
+}
 
 fn main() -> u8 {
   options = cli.read<Options>("surprise-exam") catch e { return cli.report(e) }
-  seed = options.seed else Random.below(fresh_seeds)
-  plan = Plan(Timetable.from_seed(seed))
-  Console.print(screens.timetable_text(plan.timetable))
-  if options.key { Console.print("\n{screens.answer_key(plan)}") }
+  run(options) catch e { return io.report(1, "surprise-exam: {e}") }
   0
 }

@@ -1,15 +1,102 @@
 // These tests run the real main on a simulated machine.
-import server/scenarios { run_command }
+import server/scenarios { becomes_true, run_command, start_command }
 
 fn with_game(scene: fn()) { scenarios.run(main, autostart: false, scene) }
 
-test "a seed repeats its timetable" with scenarios {
+// Returns what a run printed, which has to end well.
+fn played(arguments: Str, input: [u8]) -> Text {
+  result = run_command(arguments, input: input)
+  expect result.exit_code == 0 and result.stderr == ""
+  result.stdout
+}
+
+test "a seed repeats its term" with scenarios {
   with_game(() => {
-    expect run_command("--seed 7") == run_command("--seed 7")
-    expect run_command("--seed 7") != run_command("--seed 8")
+    moves = "r\nc\n".repeat(20)
+    expect played("--side class --seed 7", moves) == played("--side class --seed 7", moves)
+    expect played("--key --seed 7", "") != played("--key --seed 8", "")
   })
 }
 
 test "a wrong option is refused" with scenarios {
-  with_game(() => { expect run_command("--seed seven").exit_code == 2 })
+  with_game(() => {
+    expect run_command(each("--seed seven", "--weeks 0", "--side janitor")).exit_code == 2
+  })
+}
+
+test "a class plays a week to Friday, and has only one accusation" with scenarios {
+  with_game(() => {
+    output = played("--seed 3 --weeks 1", "class\nrest\n CRAM \r\na\na\nr\n")
+    expect output.contains("""
+      --- Week 1 of 1 ---
+      Monday: Latin (surprise 10, fatigue 3). The teacher has sealed its choice.
+        Do you cram, rest or accuse?
+        The teacher waits, and the class rests. No points.
+        The teacher's chances: test 3/13 (23%), wait 10/13 (77%).
+      Tuesday: Poetry (surprise 6, fatigue 2). The teacher has sealed its choice.
+        Do you cram, rest or accuse?
+        The teacher waits. The class crammed for nothing, and is worn out. Teacher +2.
+        The teacher's chances: test 1/4 (25%), wait 3/4 (75%).
+      Wednesday: Biology (surprise 9, fatigue 4). The teacher has sealed its choice.
+        Do you cram, rest or accuse?
+        "It's today!" cries the class, but the teacher waits. The accusation is spent. Teacher +5.
+        The teacher's chances: test 1955/6659 (29%), wait 4704/6659 (71%).
+      Thursday: Chemistry (surprise 11, fatigue 5). The teacher has sealed its choice.
+        Do you cram or rest?
+        You've spent this week's accusation.
+        Do you cram or rest?
+        The teacher waits, and the class rests. No points.
+        The teacher's chances: test 5/16 (31%), wait 11/16 (69%).
+      Friday: History. There's no other day left.
+        The exam comes, as everybody knew it would. No points.
+      After 1 week: teacher 7, class 0. The lead is 7, and par is 6.05.
+
+      The teacher wins. You missed par by 0.95.
+      """)
+  })
+}
+
+test "a teacher who only waits still holds one exam a week" with scenarios {
+  with_game(() => {
+    output = played("--side teacher --weeks 3 --seed 1", "wait\n".repeat(12))
+    expect output.count("The exam comes, as everybody knew it would. No points.") == 3
+    expect output.contains("After 3 weeks")
+  })
+}
+
+test "an answer that isn't one of my moves is asked again, and changes nothing" with scenarios {
+  with_game(() => {
+    arguments = "--side teacher --weeks 1 --seed 3"
+    wrong: [u8] = each("".bytes, "cram".bytes, "accuse".bytes, "tests".bytes, [0xff, 0])
+    output = played(arguments, concat([wrong, "\nt"]))
+    again = "  Type test or wait, or quit.\n  Do you test or wait?\n"
+    expect output.count(again) == 1 and output.replace(again, "") == played(arguments, "t\n")
+  })
+}
+
+test "quitting, or the input's end, keeps only the finished weeks" with scenarios {
+  with_game(() => {
+    output = played("--side teacher --seed 3", each("t\nw\nquit\nt\n", "t\nw\n"))
+    expect output.contains("week 2 doesn't count") and not output.contains("After 2 weeks")
+    expect output.ends_with("To play this term again, use --seed 3.\n")
+    expect not played("--seed 3", each("q\n", "")).contains("Week 1")
+  })
+}
+
+test "the computer's choice doesn't depend on mine" (seed: Int) with scenarios {
+  with_game(() => {
+    arguments = "--side class --weeks 1 --seed {seed}"
+    had_exam = ["c", "r", "a"].map(move => played(arguments, move).contains("After 1 week"))
+    expect had_exam[0] == had_exam[1] and had_exam[1] == had_exam[2]
+  })
+}
+
+test "each question is shown before its answer is awaited" with scenarios {
+  with_game(() => {
+    game = start_command("--side teacher --weeks 1 --seed 3", has_terminal: true)
+    expect becomes_true(1s, () => game.terminal_output().contains("Do you test or wait?"))
+    expect not game.terminal_output().contains("--seed")
+    game.type_text("test\n")
+    expect game.wait_for_exit(1s) == 0
+  })
 }

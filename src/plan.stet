@@ -1,7 +1,8 @@
 // The best way to play a timetable, found by solving each day's table from Friday back to Monday.
+import random { Rng }
 import ./fraction { Fraction }
 import ./mix { Mix }
-import ./rules { Side, Situation, Turn }
+import ./rules { Move, Side, Situation, Turn }
 import ./solver { Payoffs, Solution }
 import ./timetable { Day, Timetable }
 
@@ -45,6 +46,13 @@ fn Plan.solution(self, situation: Situation) -> read Solution {
 pub fn Plan.mix(self, situation: Situation, side: Side) -> Mix {
   solution = @solution(situation)
   if side is :teacher { solution.rows } else { solution.columns }
+}
+
+// The computer's move. It isn't told the other side's.
+pub fn Plan.draw(self, situation: Situation, side: Side, edit dice: Rng) -> Move {
+  claim result.side == side and situation.allows(result)
+
+  situation.moves(side)[@mix(situation, side).draw(edit dice)]
 }
 
 pub fn Plan.value(self, situation: Situation) -> Fraction { @solution(situation).value }

@@ -26,3 +26,15 @@ test "the chances of the exam's days add up to one" (timetable: Timetable) {
   for chance in Plan(timetable).exam_chances() { total = total.plus(chance) }
   expect total == Fraction(1)
 }
+
+test "the computer draws each move about as often as it says" {
+  plan = Plan(Timetable.from_seed(3))
+  today = each(rules.situations)
+  side = each(Side.all)
+  var dice = random.new(1)
+  drawn = List.filled_by(10_000, _ => plan.draw(today, side, edit dice))
+  for at, move in today.moves(side) {
+    expected = plan.mix(today, side).chance(at).times(Fraction(10_000)).rounded()
+    expect (drawn.count(other => other == move) - expected).abs() < 200
+  }
+}

@@ -1,4 +1,5 @@
 // The rules of one week: who may do what on each day, and what it scores.
+import ./fraction { Fraction }
 import ./timetable { Day, Timetable }
 
 pub const stake = 5  // What an accusation wins if it's right, and loses if it's wrong.
@@ -7,6 +8,11 @@ pub type Side = teacher | class
 
 pub fn Side.rival(self) -> Side {
   if self is :teacher { :class } else { :teacher }
+}
+
+// What a lead for the teacher is worth to this side.
+pub fn Side.gain(self, lead: Fraction) -> Fraction {
+  if self is :teacher { lead } else { lead.negated() }
 }
 
 pub table Move | side: Side {

@@ -1,8 +1,9 @@
 // The words and tables that the player reads during a term.
 import unicode
+import ./fraction { Fraction }
 import ./mix { Mix }
 import ./plan { Plan }
-import ./rules { Move, Situation }
+import ./rules { Move, Score, Side, Situation, Turn }
 import ./timetable { Day, Timetable }
 
 // Lines up the columns, and indents each row.
@@ -63,4 +64,70 @@ pub fn answer_key(plan: Plan) -> Text {
     With best play the exam falls on {days},
     and the teacher leads by exactly {plan.par().exact()} a week on average.
     """
+}
+
+// Such as "cram, rest or accuse".
+pub fn either(moves: [Move]) -> Text {
+  names = moves.map(move => move.name)
+  "{names[..names.size - 1].join(", ")} or {names[names.size - 1]}"
+}
+
+pub fn morning(timetable: Timetable, day: Day, computer: Side) -> Text {
+  lesson = timetable.lesson(day)
+  if day is :friday {
+    return "Friday: {lesson.subject.title}. There's no other day left."
+  }
+
+  stakes = "surprise {lesson.subject.worth}, fatigue {lesson.fatigue}"
+  "{day.title}: {lesson.subject.title} ({stakes}). The {computer.name} has sealed its choice."
+}
+
+table story(day: Day, teacher: Move, class: Move) -> Str {
+  :friday | _     | _     => "The exam comes, as everybody knew it would."
+  _       | :test | :rest => "SURPRISE! The exam lands on a class that was resting."
+  _       | :test | :cram => "The exam comes, but the class crammed and is ready."
+  _       | :test | _     => "\"It's today!\" cries the class, and the teacher is caught holding the papers."
+  _       | _     | :rest => "The teacher waits, and the class rests."
+  _       | _     | :cram => "The teacher waits. The class crammed for nothing, and is worn out."
+  _       | _     | _     => "\"It's today!\" cries the class, but the teacher waits. The accusation is spent."
+}
+
+pub fn outcome(timetable: Timetable, day: Day, turn: Turn) -> Text {
+  points = match rules.score(timetable, day, turn) {
+    Score { teacher: 0, class: 0 } => "No points"
+    Score { teacher, class: 0 } => "Teacher +{teacher}"
+    Score { class, .. } => "Class +{class}"
+  }
+
+  "  {story(day, turn.teacher, turn.class)} {points}."
+}
+
+// Such as "The teacher's chances were: test 3/10 (30%), wait 7/10 (70%)."
+pub fn chances(plan: Plan, today: Situation, side: Side) -> Text {
+  mix = plan.mix(today, side)
+  var parts = List<Text>()
+  for at, move in today.moves(side) {
+    chance = mix.chance(at)
+    percent = if 0 < mix.weights[at] < mix.total { " ({chance.percent()})" } else { "" }
+    parts.push("{move.name} {chance.exact()}{percent}")
+  }
+
+  "  The {side.name}'s chances: {parts.join(", ")}."
+}
+
+pub fn standing(plan: Plan, score: Score, weeks: Int) -> Text {
+  par = plan.par().times(Fraction(weeks))
+  points = "teacher {score.teacher}, class {score.class}"
+  "After {weeks.with_noun("week", "weeks")}: {points}. The lead is {score.lead()}, and par is {par.decimal()}."
+}
+
+pub fn verdict(plan: Plan, player: Side, score: Score, weeks: Int) -> Text {
+  margin = player.gain(Fraction(score.lead()).minus(plan.par().times(Fraction(weeks))))
+  if margin.exceeds(Fraction(0)) {
+    "You win! You beat par by {margin.decimal()}."
+  } else if margin == Fraction(0) {
+    "It's a draw: you finished exactly on par."
+  } else {
+    "The {player.rival().name} wins. You missed par by {margin.negated().decimal()}."
+  }
 }
