@@ -27,10 +27,11 @@ Options is cli.Cli { side as "--side", weeks as "--weeks N", seed as "--seed N" 
 fn run(options: Options) {
   seed = options.seed else Random.below(fresh_seeds)
   plan = Plan(Timetable.from_seed(seed))
-  Console.print("{screens.timetable_text(plan.timetable)}\n")
+  lessons = screens.timetable_text(plan.timetable)
   if options.key {
-    Console.print(screens.answer_key(plan))
+    Console.print("{lessons}\n\n{screens.answer_key(plan)}")
   } else {
+    Console.print("THE SURPRISE EXAM\n\n{screens.rules_text}\n\n{lessons}")
     side = options.side else (player.ask_side() catch player.Quit(_) { return })
     term.play(plan, side, seed, options.weeks)
   }

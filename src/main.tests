@@ -69,7 +69,7 @@ test "an answer that isn't one of my moves is asked again, and changes nothing" 
     arguments = "--side teacher --weeks 1 --seed 3"
     wrong: [u8] = each("".bytes, "cram".bytes, "accuse".bytes, "tests".bytes, [0xff, 0])
     output = played(arguments, concat([wrong, "\nt"]))
-    again = "  Type test or wait, or quit.\n  Do you test or wait?\n"
+    again = "  Type test or wait, or else odds, key, help or quit.\n  Do you test or wait?\n"
     expect output.count(again) == 1 and output.replace(again, "") == played(arguments, "t\n")
   })
 }
@@ -98,5 +98,29 @@ test "each question is shown before its answer is awaited" with scenarios {
     expect not game.terminal_output().contains("--seed")
     game.type_text("test\n")
     expect game.wait_for_exit(1s) == 0
+  })
+}
+
+test "the odds show today's table, and its solution as exact fractions" with scenarios {
+  with_game(() => {
+    expect played("--side class --seed 3", "r\nc\na\nodds\n").contains("""
+        The lead that the teacher gains from today on, with best play after today:
+              cram   rest
+        test  0.00  11.00
+        wait  5.00   0.00
+        With best play today too, it's 3.44.
+        The teacher's chances: test 5/16 (31%), wait 11/16 (69%).
+        The class's chances: cram 11/16 (69%), rest 5/16 (31%).
+      """)
+  })
+}
+
+test "asking for advice doesn't make the computer draw again" (seed: Int) with scenarios {
+  with_game(() => {
+    arguments = "--side teacher --weeks 3 --seed {seed}"
+    plain = played(arguments, "w\nw\nt\n".repeat(3))
+    advised = played(arguments, "odds\nw\nkey\nw\nhelp\nt\n".repeat(3))
+    expect advised.count("The answer key") == 3 and advised.count("The teacher must hold") == 4
+    expect advised.cut_text("After 3 weeks").1 == plain.cut_text("After 3 weeks").1
   })
 }

@@ -25,7 +25,11 @@ fn payoff_table(timetable: Timetable, today: Situation, outlook: Outlook) -> Pay
   Payoffs { rows }
 }
 
-pub type Plan { pub readonly timetable: Timetable, solutions: Map<Situation, Solution> }
+pub type Plan {
+  pub readonly timetable: Timetable,
+  solutions: Map<Situation, Solution>,
+  outlook: Outlook,
+}
 
 pub fn Plan.new(timetable: Timetable) -> Plan {
   var solutions = Map<Situation, Solution>(), outlook = Map<Situation, Fraction>()
@@ -35,7 +39,11 @@ pub fn Plan.new(timetable: Timetable) -> Plan {
     solutions[situation] = solution
   }
 
-  Plan { timetable, solutions }
+  Plan { timetable, solutions, outlook }
+}
+
+pub fn Plan.payoffs(self, situation: Situation) -> Payoffs {
+  payoff_table(@timetable, situation, @outlook)
 }
 
 fn Plan.solution(self, situation: Situation) -> read Solution {

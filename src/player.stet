@@ -1,6 +1,7 @@
 // Asks the person at the keyboard.
 import io
 import system
+import ./plan { Plan }
 import ./rules { Move, Side, Situation }
 import ./screens
 
@@ -22,13 +23,13 @@ fn ask(question: Str) -> Text {
 
 pub fn ask_side() -> Side {
   loop {
-    answer = ask("Will you play the teacher or the class?")
+    answer = ask("\nWill you play the teacher or the class?")
     if Side.all.first_where(side => means(answer, side.name)) is some(side) { return side }
     Console.print("  Type teacher, class or quit.")
   }
 }
 
-pub fn ask_move(today: Situation, side: Side) -> Move {
+pub fn ask_move(plan: Plan, today: Situation, side: Side) -> Move {
   claim if succeeds { result.side == side and today.allows(result) }
 
   choices = screens.either(today.moves(side))
@@ -37,7 +38,10 @@ pub fn ask_move(today: Situation, side: Side) -> Move {
     match Move.all.first_where(move => move.side == side and means(answer, move.name)) {
       some(move) if today.allows(move) => return move
       some(:accuse) => Console.print("  You've spent this week's accusation.")
-      else => Console.print("  Type {choices}, or quit.")
+      _ if means(answer, "odds") => Console.print(screens.odds(plan, today))
+      _ if means(answer, "key") => Console.print(screens.answer_key(plan))
+      _ if means(answer, "help") => Console.print(screens.rules_text)
+      else => Console.print("  Type {choices}, or else odds, key, help or quit.")
     }
   }
 }

@@ -11,6 +11,18 @@ pub fn columns(rows: [List<Text>], alignments: [unicode.Align] = []) -> Text {
   unicode.format_table(rows, alignments).lines().map(line => "  {line}").join("\n")
 }
 
+pub const rules_text = """
+  The teacher must hold one exam a week. Each day both sides choose in secret:
+          rest               cram              accuse (once a week)
+    test  teacher +surprise  no points         class +{rules.stake}
+    wait  no points          teacher +fatigue  teacher +{rules.stake}
+  An exam that's left until Friday surprises nobody, and scores nothing.
+  Par is the teacher's average lead when both sides play their best. To win,
+  finish above it as the teacher, or below it as the class.
+  Type a move or its first letter. You can also type odds (today's payoff
+  table), key (the whole week's best mixes), help or quit.
+  """
+
 pub fn timetable_text(timetable: Timetable) -> Text {
   var rows: List<List<Text>> = [["Day", "Subject", "Surprise", "Fatigue"]]
   for day in Day.all {
@@ -113,6 +125,24 @@ pub fn chances(plan: Plan, today: Situation, side: Side) -> Text {
   }
 
   "  The {side.name}'s chances: {parts.join(", ")}."
+}
+
+pub fn odds(plan: Plan, today: Situation) -> Text {
+  var rows: List<List<Text>> = [[""]]
+  for move in today.moves(:class) { rows[0].push(move.name) }
+  payoffs = plan.payoffs(today)
+  for at, move in today.moves(:teacher) {
+    rows.push(payoffs.rows[at].map(lead => lead.decimal()))
+    rows[at + 1].insert(0, move.name)
+  }
+
+  """
+      The lead that the teacher gains from today on, with best play after today:
+    {columns(rows, [:left, :right, :right, :right])}
+      With best play today too, it's {plan.value(today).decimal()}.
+    {chances(plan, today, :teacher)}
+    {chances(plan, today, :class)}
+    """
 }
 
 pub fn standing(plan: Plan, score: Score, weeks: Int) -> Text {

@@ -19,7 +19,7 @@ pub fn play_day(plan: Plan, side: Side, today: Situation, edit dice: Rng) -> Tur
   Console.print(screens.morning(plan.timetable, today.day, side.rival()))
   moves = today.moves(side)
   has_choice = moves.size > 1
-  turn = Turn.of(sealed, if has_choice { player.ask_move(today, side) } else { moves[0] })
+  turn = Turn.of(sealed, if has_choice { player.ask_move(plan, today, side) } else { moves[0] })
 
   Console.print(screens.outcome(plan.timetable, today.day, turn))
   if has_choice { Console.print(screens.chances(plan, today, side.rival())) }
