@@ -9,6 +9,9 @@ import ./timetable { Day, Timetable }
 // The lead that the teacher can expect to gain from each situation to the end of the week.
 pub type Outlook = Map<Situation, Fraction>
 
+// One side's chances for its moves in every situation.
+pub type Strategy = Map<Situation, Mix>
+
 // The lead that a turn gains today, plus what's expected from the days after it.
 pub fn lead_from(timetable: Timetable, today: Situation, turn: Turn, outlook: Outlook) -> Fraction {
   lead = Fraction(rules.score(timetable, today.day, turn).lead())
@@ -54,6 +57,10 @@ fn Plan.solution(self, situation: Situation) -> read Solution {
 pub fn Plan.mix(self, situation: Situation, side: Side) -> Mix {
   solution = @solution(situation)
   if side is :teacher { solution.rows } else { solution.columns }
+}
+
+pub fn Plan.strategy(self, side: Side) -> Strategy {
+  Map.of(rules.situations, situation => (situation, @mix(situation, side)))
 }
 
 // The computer's move. It isn't told the other side's.

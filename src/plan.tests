@@ -1,9 +1,5 @@
 import ./model
 
-fn Plan.strategy_of(self, side: Side) -> model.Strategy {
-  Map.of(rules.situations, situation => (situation, @mix(situation, side)))
-}
-
 test "Friday is worth nothing, and Thursday matches a sum done by hand" {
   // Thursday has Geography, which is worth 7, at a fatigue of 3.
   plan = Plan(Timetable.from_seed(7))
@@ -17,8 +13,8 @@ test "Friday is worth nothing, and Thursday matches a sum done by hand" {
 
 test "no way of playing beats par against the computer, on either side" (timetable: Timetable) {
   plan = Plan(timetable)
-  expect model.lowest_lead(timetable, plan.strategy_of(:teacher)) == plan.par()
-  expect model.highest_lead(timetable, plan.strategy_of(:class)) == plan.par()
+  expect model.lowest_lead(timetable, plan.strategy(:teacher)) == plan.par()
+  expect model.highest_lead(timetable, plan.strategy(:class)) == plan.par()
 }
 
 test "the chances of the exam's days add up to one" (timetable: Timetable) {

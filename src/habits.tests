@@ -1,0 +1,89 @@
+import ./model
+import ./timetable { Timetable }
+
+// The subjects are worth 10, 8, 12 and 7, at fatigues of 5, 2, 2 and 3.
+fn sample_plan() -> Plan { Plan(Timetable.from_seed(7)) }
+
+fn habits_of(side: Side, weeks: [List<(Move, Move)>]) -> Habits {
+  var habits = Habits(side)
+  for turns in weeks {
+    var week = Week.new()
+    for (teacher, class) in turns { week.play(Turn { teacher, class }) }
+    habits.record(week)
+  }
+
+  habits
+}
+
+test "moves are counted apart before and after the accusation" {
+  habits = habits_of(:class, [
+    [(:wait, :accuse), (:test, :cram)],
+    [(:wait, :rest), (:test, :rest)],
+    [(:test, :rest)],
+  ])
+  expect habits.seen(rules.week_start)?.weights == [0, 2, 1]
+  expect habits.seen(Situation { day: :tuesday, has_accusation: true })?.weights == [0, 1, 0]
+  expect habits.seen(Situation { day: :tuesday, has_accusation: false })?.weights == [1, 0]
+  expect habits.seen(Situation { day: :wednesday, has_accusation: true }) is none
+}
+
+test "a teacher who always tests on Monday is accused on Monday" {
+  plan = sample_plan()
+  habits = habits_of(:teacher, [[(:test, :rest)], [(:test, :cram)]])
+  expect habits.exploit(plan).replies[rules.week_start] == :accuse
+  expect habits.exploit(plan).gain == plan.par().plus(Fraction(5))
+  expect habits.cost_of(plan, rules.week_start) == plan.par().plus(Fraction(5))
+}
+
+test "a class that always rests is tested in the dearest subject" {
+  plan = sample_plan()
+  habits = habits_of(:class, [[(:wait, :rest), (:wait, :rest), (:wait, :rest), (:test, :rest)]])
+  exploit = habits.exploit(plan)
+  expect exploit.replies[rules.week_start] == :wait
+  expect exploit.replies[Situation { day: :wednesday, has_accusation: true }] == :test
+  expect exploit.gain == Fraction(12).minus(plan.par())
+
+  // On its own, Monday's habit only gives away Monday's subject.
+  expect habits.cost_of(plan, rules.week_start) == Fraction(10).minus(plan.par())
+}
+
+test "with no habits there's nothing to exploit" (timetable: Timetable, side: Side) {
+  expect Habits(side).exploit(Plan(timetable)).gain == Fraction(0)
+}
+
+test "the replies gain what's reported, and nothing gains more" (
+  timetable: Timetable,
+  side: Side,
+  weeks: List<[(u8, u8); 5]>,
+) {
+  var habits = Habits(side)
+  for picks in weeks {
+    var week = Week.new()
+    for (one, other) in picks {
+      today = week.today else break
+      teacher = today.moves(:teacher)
+      class = today.moves(:class)
+      week.play(Turn.of(teacher[Int(one) % teacher.size], class[Int(other) % class.size]))
+    }
+
+    habits.record(week)
+  }
+
+  plan = Plan(timetable)
+  exploit = habits.exploit(plan)
+  mine = habits.strategy(plan)
+  replies = Map.of(rules.situations, situation => {
+    moves = situation.moves(side.rival())
+    at = moves.find(exploit.replies[situation]) else panic("a reply has to be allowed")
+    (situation, Mix.only(at, moves.size))
+  })
+
+  expect not Fraction(0).exceeds(exploit.gain)
+  if side is :teacher {
+    expect model.lowest_lead(timetable, mine) == plan.par().minus(exploit.gain)
+    expect model.average_lead(timetable, mine, replies) == plan.par().minus(exploit.gain)
+  } else {
+    expect model.highest_lead(timetable, mine) == plan.par().plus(exploit.gain)
+    expect model.average_lead(timetable, replies, mine) == plan.par().plus(exploit.gain)
+  }
+}
