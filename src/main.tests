@@ -124,3 +124,35 @@ test "asking for advice doesn't make the computer draw again" (seed: Int) with s
     expect advised.cut_text("After 3 weeks").1 == plain.cut_text("After 3 weeks").1
   })
 }
+
+test "the report card shows how a class that always rests could be exploited" with scenarios {
+  with_game(() => {
+    expect played("--side class --seed 7", "rest\n".repeat(32)).contains("""
+      --- Report card for the class ---
+        Day         You chose  Best mix              Cost  Rival's reply
+        Monday      rest 8     rest 72%, accuse 28%  4.21  wait
+        Tuesday     rest 8     cram 45%, rest 55%    2.60  wait
+        Tuesday*    -          cram 45%, rest 55%       -  test
+        Wednesday   rest 8     cram 71%, rest 29%    6.13  test
+        Wednesday*  -          cram 71%, rest 29%       -  test
+        Thursday    rest 7     rest 59%, accuse 41%  3.56  test
+        Thursday*   -          cram 70%, rest 30%       -  test
+        * with the accusation already spent
+        Cost is what that habit alone gives away each week, to a rival who knows it.
+
+      A teacher that knew your habits and made those replies would gain 6.21 a week
+      on you: the lead would average 12.00, where par is 5.79.
+      Your biggest tell: on Wednesday you chose to rest 8 times in 8.
+      The best mix does that 29% of the time.
+      """)
+  })
+}
+
+test "the report card covers only finished weeks, and two weeks make no tell" with scenarios {
+  with_game(() => {
+    output = played("--side teacher --seed 7", "t\nt\nw\n")
+    expect output.contains("Monday      test 2     test 25%, wait 75%  10.79  accuse")
+    expect output.contains("the lead would average -5.00") and not output.contains("biggest tell")
+    expect not played("--side teacher --seed 7", "w\n").contains("Report card")
+  })
+}

@@ -1,8 +1,10 @@
 // A term of weeks between the player and the computer.
 import io
 import random { Rng }
+import ./habits { Habits }
 import ./plan { Plan }
 import ./player
+import ./report_card
 import ./rules { Move, Score, Side, Situation, Turn, Week }
 import ./screens
 
@@ -36,7 +38,7 @@ fn play_week(plan: Plan, side: Side, edit dice: Rng) -> Week {
 }
 
 pub fn play(plan: Plan, side: Side, seed: Int, weeks: Int) {
-  var score = Score {}, finished = 0
+  var score = Score {}, habits = Habits(side), finished = 0
   for number in 1..=weeks {
     Console.print("\n--- Week {number} of {weeks} ---")
 
@@ -49,11 +51,12 @@ pub fn play(plan: Plan, side: Side, seed: Int, weeks: Int) {
     }
 
     score = score.plus(week.score(plan.timetable))
+    habits.record(week)
     finished = number
     Console.print(screens.standing(plan, score, finished))
   }
 
-  if finished > 0 {
-    Console.print("\n{screens.verdict(plan, side, score, finished)}")
-  }
+  if finished == 0 { return }
+  Console.print("\n{screens.verdict(plan, side, score, finished)}")
+  Console.print("\n{report_card.text(plan, habits)}")
 }

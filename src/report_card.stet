@@ -1,0 +1,100 @@
+// The end of term's account of how the player's habits could have been exploited.
+import ./fraction { Fraction }
+import ./habits { Exploit, Habits }
+import ./mix { Mix }
+import ./plan { Plan }
+import ./rules { Move, Situation }
+import ./screens
+
+// Friday leaves no choice, and so has no habits.
+const days_with_choices: List<Situation> = rules.situations.filter(today => today.day != :friday)
+
+const min_sightings_for_tell = 3  // Any fewer would more likely be chance than habit.
+
+// Such as "cram 3, rest 5".
+fn counts(moves: [Move], habit: Mix) -> Text {
+  var parts = List<Text>()
+  for at, move in moves {
+    if habit.weights[at] > 0 { parts.push("{move.name} {habit.weights[at]}") }
+  }
+
+  parts.join(", ")
+}
+
+fn habit_table(plan: Plan, habits: Habits, exploit: Exploit) -> Text {
+  var rows: List<List<Text>> = [["Day", "You chose", "Best mix", "Cost", "Rival's reply"]]
+  for today in days_with_choices {
+    moves = today.moves(habits.side)
+    habit = habits.seen(today)
+    rows.push([
+      screens.situation_title(today),
+      habit.map(seen => counts(moves, seen)) else "-",
+      screens.percents(moves, plan.mix(today, habits.side)),
+      if habit is none { "-" } else { habits.cost_of(plan, today).decimal() },
+      exploit.replies[today].name,
+    ])
+  }
+
+  screens.columns(rows, [:left, :left, :left, :right])
+}
+
+// Returns none if no habit that was seen often enough costs anything on its own.
+fn costliest_situation(plan: Plan, habits: Habits) -> Situation? {
+  var worst: Situation? = none, highest = Fraction(0)
+  for today in days_with_choices {
+    habit = habits.seen(today) else continue
+    if habit.total < min_sightings_for_tell { continue }
+    cost = habits.cost_of(plan, today)
+    if cost.exceeds(highest) {
+      worst = today
+      highest = cost
+    }
+  }
+
+  worst
+}
+
+// Names the move that the player overdid the most in this situation.
+fn tell(plan: Plan, habits: Habits, today: Situation) -> Text {
+  habit = habits.seen(today) else panic("only a habit that was seen costs anything")
+  best = plan.mix(today, habits.side)
+  excess = List.filled_by(habit.weights.size, at => habit.chance(at).minus(best.chance(at)))
+  var worst = 0
+  for at, amount in excess {
+    if amount.exceeds(excess[worst]) { worst = at }
+  }
+
+  move = today.moves(habits.side)[worst]
+  times = "{habit.weights[worst].with_noun("time", "times")} in {habit.total}"
+  """
+    Your biggest tell: on {screens.situation_title(today)} you chose to {move.name} {times}.
+    The best mix does that {best.chance(worst).percent()} of the time.
+    """
+}
+
+fn summary(plan: Plan, habits: Habits, exploit: Exploit) -> Text {
+  rival = habits.side.rival()
+  if exploit.gain == Fraction(0) {
+    return "A {rival.name} that knew all your habits could still have done no better than par."
+  }
+
+  lead = plan.par().plus(rival.gain(exploit.gain))
+  """
+    A {rival.name} that knew your habits and made those replies would gain {exploit.gain.decimal()} a week
+    on you: the lead would average {lead.decimal()}, where par is {plan.par().decimal()}.
+    """
+}
+
+pub fn text(plan: Plan, habits: Habits) -> Text {
+  exploit = habits.exploit(plan)
+  var lines: List<Text> = [
+    "--- Report card for the {habits.side.name} ---",
+    habit_table(plan, habits, exploit),
+    screens.spent_footnote,
+    "  Cost is what that habit alone gives away each week, to a rival who knows it.",
+    "",
+    summary(plan, habits, exploit),
+  ]
+  if costliest_situation(plan, habits) is some(today) { lines.push(tell(plan, habits, today)) }
+  lines.join("\n")
+}
