@@ -144,6 +144,10 @@ test "the report card shows how a class that always rests could be exploited" wi
       on you: the lead would average 12.00, where par is 5.79.
       Your biggest tell: on Wednesday you chose to rest 8 times in 8.
       The best mix does that 29% of the time.
+
+      Luck makes even the best mix look lopsided, so you're graded on a curve.
+      You were at least as hard to read as 0 of 100 computers that played that mix.
+      Grade: F. An open book. See me after class.
       """)
   })
 }

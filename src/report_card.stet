@@ -1,4 +1,5 @@
 // The end of term's account of how the player's habits could have been exploited.
+import ./curve { Grade }
 import ./fraction { Fraction }
 import ./habits { Exploit, Habits }
 import ./mix { Mix }
@@ -65,7 +66,7 @@ fn tell(plan: Plan, habits: Habits, today: Situation) -> Text {
   }
 
   move = today.moves(habits.side)[worst]
-  times = "{habit.weights[worst].with_noun("time", "times")} in {habit.total}"
+  times = "{habit.weights[worst].with_noun("time", "times")} in {habit.total.with_commas()}"
   """
     Your biggest tell: on {screens.situation_title(today)} you chose to {move.name} {times}.
     The best mix does that {best.chance(worst).percent()} of the time.
@@ -85,7 +86,17 @@ fn summary(plan: Plan, habits: Habits, exploit: Exploit) -> Text {
     """
 }
 
-pub fn text(plan: Plan, habits: Habits) -> Text {
+fn grade_text(plan: Plan, habits: Habits, weeks: Int) -> Text {
+  rank = curve.rank(plan, habits, weeks)
+  grade = Grade.for_rank(rank)
+  """
+    Luck makes even the best mix look lopsided, so you're graded on a curve.
+    You were at least as hard to read as {rank} of {curve.classmates} computers that played that mix.
+    Grade: {grade.letter}. {grade.remark}
+    """
+}
+
+pub fn text(plan: Plan, habits: Habits, weeks: Int) -> Text {
   exploit = habits.exploit(plan)
   var lines: List<Text> = [
     "--- Report card for the {habits.side.name} ---",
@@ -96,5 +107,6 @@ pub fn text(plan: Plan, habits: Habits) -> Text {
     summary(plan, habits, exploit),
   ]
   if costliest_situation(plan, habits) is some(today) { lines.push(tell(plan, habits, today)) }
+  lines.push("\n{grade_text(plan, habits, weeks)}")
   lines.join("\n")
 }

@@ -58,5 +58,5 @@ pub fn play(plan: Plan, side: Side, seed: Int, weeks: Int) {
 
   if finished == 0 { return }
   Console.print("\n{screens.verdict(plan, side, score, finished)}")
-  Console.print("\n{report_card.text(plan, habits)}")
+  Console.print("\n{report_card.text(plan, habits, finished)}")
 }

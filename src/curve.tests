@@ -1,0 +1,41 @@
+import ./rules { Move }
+import ./timetable { Timetable }
+
+expect [100, 50, 49, 25, 24, 10, 9, 1, 0].map(rank => Grade.for_rank(rank).letter).join("")
+  == "AABBCCDDF"
+
+// The habits of a side that makes one move whenever it may, against the computer.
+fn stubborn(plan: Plan, move: Move, weeks: Int) -> Habits {
+  var dice = random.new(1), habits = Habits(move.side)
+  for _ in 0..weeks {
+    var week = Week.new()
+    while week.today is some(today) {
+      mine = if today.allows(move) { move } else { today.moves(move.side)[0] }
+      week.play(Turn.of(mine, plan.draw(today, move.side.rival(), edit dice)))
+    }
+
+    habits.record(week)
+  }
+
+  habits
+}
+
+test "making one move all term earns a poor grade, and an F in a long term" {
+  plan = Plan(Timetable.from_seed(each(1..=5)))
+  move = each(Move.all)
+  expect Grade.for_rank(rank(plan, stubborn(plan, move, 8), 8)) is :c | :d | :f
+  expect Grade.for_rank(rank(plan, stubborn(plan, move, 40), 40)) == :f
+}
+
+test "perfect play gets an A about half of the time" {
+  plan = Plan(Timetable.from_seed(3))
+  side = each(Side.all)
+  var dice = random.new(1), top_grades = 0
+  for _ in 0..60 {
+    var habits = Habits(side)
+    for _ in 0..8 { habits.record(perfect_week(plan, edit dice)) }
+    if Grade.for_rank(rank(plan, habits, 8)) is :a { top_grades += 1 }
+  }
+
+  expect 20 <= top_grades <= 40
+}
