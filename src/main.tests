@@ -1,5 +1,6 @@
 // These tests run the real main on a simulated machine.
 import server/scenarios { becomes_true, run_command, start_command }
+import ./fraction { Fraction }
 
 fn with_game(scene: fn()) { scenarios.run(main, autostart: false, scene) }
 
@@ -158,5 +159,24 @@ test "the report card covers only finished weeks, and two weeks make no tell" wi
     expect output.contains("Monday      test 2     test 25%, wait 75%  10.79  accuse")
     expect output.contains("the lead would average -5.00") and not output.contains("biggest tell")
     expect not played("--side teacher --seed 7", "w\n").contains("Report card")
+  })
+}
+
+test "the chances that are printed add up to exactly one" (seed: Int) with scenarios {
+  with_game(() => {
+    output = played("--side teacher --weeks 2 --seed {seed}", "odds\nwait\n".repeat(8))
+    lines = output.lines().filter_map(line => line.cut_text("chances: ").1)
+    expect lines.size == 8 * 3
+    for line in lines {
+      var total = Fraction(0)
+      for part in line.trim_suffix(".").split_text(", ") {
+        (top, bottom) = (part.words().get(1) else panic("a chance follows its move")).cut('/')
+        numerator = top.to_int() else panic("it's a number")
+        denominator = (bottom else "1").to_int() else panic("it's a number")
+        total = total.plus(Fraction(numerator, denominator))
+      }
+
+      expect total == Fraction(1)
+    }
   })
 }
