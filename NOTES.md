@@ -15,3 +15,19 @@
 6. The computer plays the best mix: no way of playing beats par against it on average.
 7. What the report card says a rival could have scored against my habits is exactly the most that
    one could.
+
+## Other rules that a player would notice
+- A term keeps one timetable, with no subject twice, so that habits can show from week to week.
+- Fatigue is only charged for a wasted cram, and doesn't carry over to the next day.
+- Nobody is asked anything on Friday.
+- The seed is only shown at the end, since it gives away the computer's draws.
+- Answers may be in any case, and any start of a word will do. A wrong one is asked again.
+- `quit`, or the end of the input, drops the unfinished week, reports on the others and exits with
+  0. Input that can't be read exits with 1, and a wrong option with 2.
+- A lead that's exactly on par is a draw.
+- A habit is how often you made each move on a weekday, before or after the accusation was spent.
+  Patterns from one week to the next, such as taking the days in rotation, aren't looked for.
+- Where a situation never came up, the report card assumes that you'd have played the best mix.
+- The "biggest tell" is the costliest habit among those that came up at least three times.
+- The grade compares you with 100 computers that play the best mix for as many weeks. It's an A if
+  you're at least as hard to read as 50 of them, a B for 25, a C for 10, a D for 1, and else an F.
