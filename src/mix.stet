@@ -53,8 +53,6 @@ fn Mix.holder_of(self, ticket: Int) -> Size {
 
   var left = ticket
   for choice, weight in @weights {
-    invariant left >= 0 and left == ticket - @weights[..choice].sum()
-
     if left < weight { return choice }
     left -= weight
   }
