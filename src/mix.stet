@@ -62,6 +62,7 @@ fn Mix.holder_of(self, ticket: Int) -> Size {
 
 // Draws with whole numbers, so the chances aren't rounded.
 pub fn Mix.draw(self, edit dice: Rng) -> Size {
+  claim Rng.below.calls.size == 1
   claim last Rng.below(_, tickets) returned ticket and tickets == @total and @holds(result, ticket)
   claim result < @weights.size and @weights[result] > 0
 

@@ -17,6 +17,8 @@ pub fn play_day(plan: Plan, side: Side, today: Situation, edit dice: Rng) -> Tur
     last Plan.draw returned move and result.move_of(side.rival()) == move
   }
 
+  claim if succeeds { today.allows(result.teacher) and today.allows(result.class) }
+
   sealed = plan.draw(today, side.rival(), edit dice)
   Console.print(screens.morning(plan.timetable, today.day, side.rival()))
   moves = today.moves(side)
