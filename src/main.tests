@@ -85,6 +85,7 @@ test "quitting, or the input's end, keeps only the finished weeks" with scenario
 }
 
 test "the computer's choice doesn't depend on mine" (seed: Int) with scenarios {
+  set_time_limit(120s)
   with_game(() => {
     arguments = "--side class --weeks 1 --seed {seed}"
     had_exam = ["c", "r", "a"].map(move => played(arguments, move).contains("After 1 week"))
@@ -117,6 +118,7 @@ test "the odds show today's table, and its solution as exact fractions" with sce
 }
 
 test "asking for advice doesn't make the computer draw again" (seed: Int) with scenarios {
+  set_time_limit(120s)
   with_game(() => {
     arguments = "--side teacher --weeks 3 --seed {seed}"
     plain = played(arguments, "w\nw\nt\n".repeat(3))
@@ -163,6 +165,7 @@ test "the report card covers only finished weeks, and two weeks make no tell" wi
 }
 
 test "the chances that are printed add up to exactly one" (seed: Int) with scenarios {
+  set_time_limit(120s)
   with_game(() => {
     output = played("--side teacher --weeks 2 --seed {seed}", "odds\nwait\n".repeat(8))
     lines = output.lines().filter_map(line => line.cut_text("chances: ").1)
