@@ -1,24 +1,27 @@
 // Exact fractions. They have no size limit, since a long term's habits outgrow an Int.
 import big { Integer }
+import ./ratio { Ratio }
 
 // It's kept in lowest terms, so `==` compares values.
 pub type Fraction { pub readonly numerator: Integer, pub readonly denominator: Integer }
   claim @denominator.value() > 0
 
-pub spec fn Fraction.equals(self, numerator: Int, denominator: Int) -> Bool {
-  @numerator.value() * denominator == numerator * @denominator.value()
+pub spec fn Fraction.value(self) -> Ratio {
+  Ratio { top: @numerator.value(), bottom: @denominator.value() }
 }
+
+pub spec fn Fraction.equals(self, ratio: Ratio) -> Bool { @value().equals(ratio) }
 
 pub fn Fraction.new(numerator: Int, denominator: Int = 1) -> Fraction {
   require denominator > 0
-  claim result.equals(numerator, denominator)
+  claim result.equals(Ratio { top: numerator, bottom: denominator })
 
   in_lowest_terms(Integer.from_int(numerator), Integer.from_int(denominator))
 }
 
 fn in_lowest_terms(numerator: Integer, denominator: Integer) -> Fraction {
   proved require denominator.value() > 0
-  claim result.equals(numerator.value(), denominator.value())
+  claim result.equals(Ratio { top: numerator.value(), bottom: denominator.value() })
 
   divisor = numerator.magnitude.gcd(denominator.magnitude).to_integer()
   Fraction {
@@ -36,6 +39,8 @@ fn divide_exactly(number: Integer, divisor: Integer) -> Integer {
 }
 
 pub fn Fraction.plus(self, other: Fraction) -> Fraction {
+  claim result.equals(@value().plus(other.value()))
+
   in_lowest_terms(
     @numerator.mul(other.denominator).add(other.numerator.mul(@denominator)),
     @denominator.mul(other.denominator),
@@ -43,17 +48,28 @@ pub fn Fraction.plus(self, other: Fraction) -> Fraction {
 }
 
 pub fn Fraction.negated(self) -> Fraction {
+  claim result.value() == @value().negated()
+
   Fraction { numerator: @numerator.neg(), denominator: @denominator }
 }
 
-pub fn Fraction.minus(self, other: Fraction) -> Fraction { @plus(other.negated()) }
+pub fn Fraction.minus(self, other: Fraction) -> Fraction {
+  claim result.equals(@value().plus(other.value().negated()))
+
+  @plus(other.negated())
+}
 
 pub fn Fraction.times(self, other: Fraction) -> Fraction {
+  claim result.equals(@value().times(other.value()))
+
   in_lowest_terms(@numerator.mul(other.numerator), @denominator.mul(other.denominator))
 }
 
 // Returns none if `divisor` is zero.
 pub fn Fraction.divided_by(self, divisor: Fraction) -> Fraction? {
+  claim (result is none) == divisor.equals(ratio.whole(0))
+  claim if result is some(quotient) { @equals(quotient.value().times(divisor.value())) }
+
   if divisor.numerator.is_zero() { return none }
   in_lowest_terms(
     @numerator.mul(divisor.denominator).mul_int(divisor.numerator.sign()),
@@ -62,11 +78,16 @@ pub fn Fraction.divided_by(self, divisor: Fraction) -> Fraction? {
 }
 
 pub fn Fraction.exceeds(self, other: Fraction) -> Bool {
+  claim result == not @value().is_at_most(other.value())
+
   @numerator.mul(other.denominator).compare(other.numerator.mul(@denominator)) > 0
 }
 
 // Returns the nearest whole number. Halves go away from zero.
 pub fn Fraction.rounded(self) -> Int {
+  claim Ratio { top: 2 * result - 1, bottom: 2 }.is_at_most(@value())
+  claim @value().is_at_most(Ratio { top: 2 * result + 1, bottom: 2 })
+
   nearest = @numerator.div_rounded(@denominator, :half_up) else panic("a denominator isn't zero")
   nearest.to_int() else panic("the game's numbers fit in an Int")
 }

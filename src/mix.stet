@@ -1,6 +1,7 @@
 // Chances for a few choices, as a hat of tickets: choice i has weights[i] of the tickets.
 import random { Rng }
 import ./fraction { Fraction }
+import ./ratio { Ratio }
 
 pub type Mix { pub readonly weights: List<Int>, pub readonly total: Int }
   // The chances, weights[i] / total, are never negative and add up to one.
@@ -29,7 +30,7 @@ pub fn Mix.only(choice: Size, count: Size) -> Mix {
 
 pub fn Mix.chance(self, choice: Size) -> Fraction {
   require choice < @weights.size
-  claim result.equals(@weights[choice], @total)
+  claim result.equals(Ratio { top: @weights[choice], bottom: @total })
 
   Fraction(@weights[choice], @total)
 }

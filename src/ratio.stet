@@ -1,0 +1,25 @@
+// The school rules for fractions, which claims use to say what the code's arithmetic means. Nothing
+// here is ever run, so a ratio has no size limit and is never reduced.
+
+pub spec data Ratio { top: Int, bottom: Int } where bottom > 0
+
+pub spec fn whole(number: Int) -> Ratio { Ratio { top: number, bottom: 1 } }
+
+pub spec fn Ratio.plus(self, other: Ratio) -> Ratio {
+  Ratio { top: @top * other.bottom + other.top * @bottom, bottom: @bottom * other.bottom }
+}
+
+pub spec fn Ratio.negated(self) -> Ratio { Ratio { top: -@top, bottom: @bottom } }
+
+pub spec fn Ratio.times(self, other: Ratio) -> Ratio {
+  Ratio { top: @top * other.top, bottom: @bottom * other.bottom }
+}
+
+pub spec fn Ratio.is_at_most(self, other: Ratio) -> Bool {
+  @top * other.bottom <= other.top * @bottom
+}
+
+// Unlike `==`, this takes 1/2 and 2/4 for the same number.
+pub spec fn Ratio.equals(self, other: Ratio) -> Bool {
+  @is_at_most(other) and other.is_at_most(self)
+}
