@@ -38,9 +38,9 @@ fn best_replies(plan: Plan, side: Side, strategy: Strategy) -> Exploit {
   for today in rules.situations.reversed() {
     moves = today.moves(side)
     for reply in today.moves(rival) {
-      lead = strategy[today].average(at => {
-        lead_from(plan.timetable, today, Turn.of(moves[at], reply), outlook)
-      })
+      lead = strategy[today].average(moves.map(move => {
+        lead_from(plan.timetable, today, Turn.of(move, reply), outlook)
+      }))
 
       if outlook.get(today) is some(best) and not rival.gain(lead).exceeds(rival.gain(best)) {
         continue

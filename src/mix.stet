@@ -35,10 +35,48 @@ pub fn Mix.chance(self, choice: Size) -> Fraction {
   Fraction(@weights[choice], @total)
 }
 
-// Returns the mean of `value` over the choices, weighted by their chances.
-pub fn Mix.average(self, value: fn(Size) -> Fraction) -> Fraction {
+// The sum of each choice's value times its chance.
+pub spec fn Mix.mean(self, values: [Ratio]) -> Ratio {
+  value = values.last() else return ratio.whole(0)
+  choice = values.size - 1
+  chance = Ratio { top: @weights.get(choice) else 0, bottom: @total }
+  @mean(values[..choice]).plus(chance.times(value))
+}
+
+pub proof fn Mix.mean_of_negated(self, values: [Ratio]) {
+  claim @mean(values.map(value => value.negated())) == @mean(values).negated()
+}
+
+// Takes a value for each choice, and weights them by their chances.
+pub fn Mix.average(self, values: [Fraction]) -> Fraction {
+  require values.size == @weights.size
+  claim result.equals(@mean(values.map(value => value.value())))
+
+  spec exact = values.map(value => value.value())
   var mean = Fraction(0)
-  for choice in 0..@weights.size { mean = mean.plus(@chance(choice).times(value(choice))) }
+  for choice, value in values {
+    invariant mean.equals(@mean(exact[..choice]))
+
+    spec chance = Ratio { top: @weights[choice], bottom: @total }
+    share = @chance(choice).times(value)
+    proof ratio.times_keeps_equality(@chance(choice).value(), chance, value.value())
+    proof ratio.equality_is_transitive(
+      share.value(),
+      @chance(choice).value().times(value.value()),
+      chance.times(value.value()),
+    )
+    proof ratio.plus_keeps_equality(
+      mean.value(),
+      @mean(exact[..choice]),
+      share.value(),
+      chance.times(value.value()),
+    )
+    spec sum = mean.value().plus(share.value())
+    mean = mean.plus(share)
+    prove @mean(exact[..choice + 1]) == @mean(exact[..choice]).plus(chance.times(value.value()))
+    proof ratio.equality_is_transitive(mean.value(), sum, @mean(exact[..choice + 1]))
+  }
+
   mean
 }
 

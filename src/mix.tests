@@ -22,4 +22,4 @@ test "draws follow the chances" {
   expect 9_700 < drawn[0] < 10_300 and drawn[1] == 0
 }
 
-expect Mix.of([1, 3])?.average(choice => Fraction([8, 2][choice])) == Fraction(7, 2)
+expect Mix.of([1, 3])?.average([Fraction(8), Fraction(2)]) == Fraction(7, 2)

@@ -23,3 +23,30 @@ pub spec fn Ratio.is_at_most(self, other: Ratio) -> Bool {
 pub spec fn Ratio.equals(self, other: Ratio) -> Bool {
   @is_at_most(other) and other.is_at_most(self)
 }
+
+pub proof fn order_is_transitive(a: Ratio, b: Ratio, c: Ratio) {
+  require a.is_at_most(b), b.is_at_most(c)
+
+  about a.is_at_most(b), b.is_at_most(c)
+  claim a.is_at_most(c)
+}
+
+pub proof fn equality_is_transitive(a: Ratio, b: Ratio, c: Ratio) {
+  require a.equals(b), b.equals(c)
+  claim a.equals(c)
+}
+
+pub proof fn plus_keeps_order(a: Ratio, b: Ratio, c: Ratio, d: Ratio) {
+  require a.is_at_most(b), c.is_at_most(d)
+  claim a.plus(c).is_at_most(b.plus(d))
+}
+
+pub proof fn plus_keeps_equality(a: Ratio, b: Ratio, c: Ratio, d: Ratio) {
+  require a.equals(b), c.equals(d)
+  claim a.plus(c).equals(b.plus(d))
+}
+
+pub proof fn times_keeps_equality(a: Ratio, b: Ratio, factor: Ratio) {
+  require a.equals(b)
+  claim a.times(factor).equals(b.times(factor))
+}

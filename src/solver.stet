@@ -1,23 +1,53 @@
 // Solves a zero-sum game in which one side picks a row of a table, and the other a column.
 import ./fraction { Fraction }
 import ./mix { Mix }
+import ./ratio { Ratio }
 
 // What the side that picks the row gains, and the other side loses.
 pub data Payoffs { rows: List<List<Fraction>> }
   where rows.size > 0 and rows[0].size > 0 and every row in rows { row.size == rows[0].size }
 
-fn Payoffs.width(self) -> Size { @rows[0].size }
+pub fn Payoffs.width(self) -> Size { @rows[0].size }
+
+pub spec fn Payoffs.row_values(self, at: Int) -> [Ratio] {
+  require 0 <= at < @rows.size
+
+  @rows[at].map(cell => cell.value())
+}
+
+pub spec fn Payoffs.column_values(self, at: Int) -> [Ratio] {
+  require 0 <= at < @width()
+
+  @rows.map(row => row[at].value())
+}
+
+fn Payoffs.column(self, at: Size) -> List<Fraction> {
+  require at < @width()
+  claim result.map(cell => cell.value()) == @column_values(at)
+
+  @rows.map(row => row[at])
+}
 
 // The same game, as the side that picks the column sees it.
 fn Payoffs.flipped(self) -> Payoffs {
+  claim result.rows.size == @width() and result.width() == @rows.size
+  claim every row in 0..@rows.size {
+    result.column_values(row) == @row_values(row).map(value => value.negated())
+  }
+
   Payoffs { rows: List.filled_by(@width(), column => @rows.map(row => row[column].negated())) }
 }
 
 // What this mix of rows gains on average against the column that's worst for it.
 fn Payoffs.guarantee(self, mix: Mix) -> Fraction {
-  var least = mix.average(row => @rows[row][0])
+  claim mix.weights.size == @rows.size
+  claim every column in 0..@width() { result.value().is_at_most(mix.mean(@column_values(column))) }
+
+  var least = mix.average(@column(0))
   for column in 1..@width() {
-    gain = mix.average(row => @rows[row][column])
+    invariant every done in 0..column { least.value().is_at_most(mix.mean(@column_values(done))) }
+
+    gain = mix.average(@column(column))
     if least.exceeds(gain) { least = gain }
   }
 
@@ -78,14 +108,31 @@ fn Payoffs.safest_mix(self) -> Mix {
 pub data Solution { rows: Mix, columns: Mix, value: Fraction }
 
 // If one mix gains at least the value and the other gives up at most that, neither can be bettered.
+pub spec fn Payoffs.has_best_mixes(self, solution: Solution) -> Bool {
+  value = solution.value.value()
+  solution.rows.weights.size == @rows.size
+    and solution.columns.weights.size == @width()
+    and every column in 0..@width() { value.is_at_most(solution.rows.mean(@column_values(column))) }
+    and every row in 0..@rows.size { solution.columns.mean(@row_values(row)).is_at_most(value) }
+}
+
 fn Payoffs.is_solved_by(self, solution: Solution) -> Bool {
+  claim if result { @has_best_mixes(solution) }
+
+  prove every row in 0..@rows.size {
+    solution.columns.mean(@row_values(row).map(value => value.negated()))
+      == solution.columns.mean(@row_values(row)).negated()
+  } by {
+    solution.columns.mean_of_negated(@row_values(row))
+  }
+
   @guarantee(solution.rows) == solution.value
     and @flipped().guarantee(solution.columns) == solution.value.negated()
 }
 
 pub fn Payoffs.solve(self) -> Solution {
   require @rows.size <= 2
-  claim @is_solved_by(result)
+  claim @has_best_mixes(result)
 
   rows = @safest_mix()
   solution = Solution { rows, columns: @flipped().safest_mix(), value: @guarantee(rows) }
