@@ -7,6 +7,8 @@ pub const stake = 5  // What an accusation wins if it's right, and loses if it's
 pub type Side = teacher | class
 
 pub fn Side.rival(self) -> Side {
+  claim result != self
+
   if self is :teacher { :class } else { :teacher }
 }
 
@@ -29,6 +31,7 @@ pub data Turn { teacher: Move, class: Move } where teacher.side == :teacher and 
 // Pairs a move of each side, given in either order.
 pub fn Turn.of(one: Move, other: Move) -> Turn {
   require one.side != other.side
+  claim result.move_of(one.side) == one and result.move_of(other.side) == other
 
   if one.side is :teacher {
     Turn { teacher: one, class: other }
@@ -53,6 +56,10 @@ pub const situations: List<Situation> = Day.all
   .filter(situation => situation.day != :monday or situation.has_accusation)
 
 pub fn Situation.allows(self, move: Move) -> Bool {
+  // Friday leaves no choice, and on other days only a second accusation is barred.
+  claim result
+    == if @day is :friday { move is :test | :rest } else { move is not :accuse or @has_accusation }
+
   match move {
     :test | :rest => true
     :wait | :cram => @day != :friday
@@ -61,6 +68,8 @@ pub fn Situation.allows(self, move: Move) -> Bool {
 }
 
 pub fn Situation.moves(self, side: Side) -> List<Move> {
+  claim every move: Move { result.has(move) == (move.side == side and @allows(move)) }
+
   Move.all.filter(move => move.side == side and @allows(move))
 }
 
@@ -89,9 +98,25 @@ pub fn score(timetable: Timetable, day: Day, turn: Turn) -> Score {
     result.teacher == if is_expected { 0 } else { timetable.lesson(day).subject.worth }
   }
 
-  // No points are ever taken away, and the class scores only by a right accusation.
+  // By waiting, the teacher wins the fatigue of a wasted cram, or the stake of a wrong accusation.
+  claim if turn.teacher is :wait and day is not :friday {
+    result.teacher == match turn.class {
+      :cram => timetable.lesson(day).fatigue
+      :accuse => 5
+      else => 0
+    }
+  }
+
+  // A right accusation wins the stake, and nothing else scores for the class.
+  claim if day is not :friday and turn.teacher is :test and turn.class is :accuse {
+    result.class == 5
+  } else {
+    result.class == 0
+  }
+
+  // No points are ever taken away, and only one side scores on a day.
   claim result.teacher >= 0 and result.class >= 0
-  claim if result.class > 0 { turn.teacher is :test and turn.class is :accuse }
+  claim result.teacher == 0 or result.class == 0
 
   if day is :friday { return Score {} }
   lesson = timetable.lesson(day)
@@ -128,7 +153,19 @@ pub fn Week.play(edit self, turn: Turn) {
   @turns.push(turn)
 }
 
+// What a week's turns have scored for one side. The first is Monday's.
+pub spec fn points(timetable: Timetable, turns: [Turn], side: Side) -> Int {
+  turn = turns.last() else return 0
+  day = Day.all.get(turns.size - 1) else return 0
+  today = score(timetable, day, turn)
+  points(timetable, turns[..turns.size - 1], side)
+    + if side is :teacher { today.teacher } else { today.class }
+}
+
 pub fn Week.score(self, timetable: Timetable) -> Score {
+  claim result.teacher == points(timetable, @turns, :teacher)
+  claim result.class == points(timetable, @turns, :class)
+
   var total = Score {}
   for at, turn in @turns { total = total.plus(score(timetable, Day.all[at], turn)) }
   total

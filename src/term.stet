@@ -7,6 +7,7 @@ import ./player
 import ./report_card
 import ./rules { Move, Score, Side, Situation, Turn, Week }
 import ./screens
+import ./timetable { Timetable }
 
 pub fn play_day(plan: Plan, side: Side, today: Situation, edit dice: Rng) -> Turn {
   // The computer draws once, before anything is read, and what it drew is what it plays.
@@ -34,14 +35,40 @@ fn play_week(plan: Plan, side: Side, edit dice: Rng) -> Week {
   // A week that counts has had exactly one exam.
   claim if succeeds { result.turns.count(turn => turn.teacher is :test) == 1 }
 
+  // Its turns are the days that were played, in order.
+  claim if succeeds {
+    play_day.calls.map(call => call.result) == result.turns.map(turn => some(turn))
+  }
+
   var week = Week.new()
   while week.today is some(today) { week.play(play_day(plan, side, today, edit dice)) }
   week
 }
 
+// Whether this is the total of the weeks that have been played to their end, and their number.
+spec fn is_term_so_far(timetable: Timetable, score: Score, weeks: Int) -> Bool {
+  calls = play_week.calls
+  weeks == calls.count(call => call.result is not none)
+    and score.teacher == calls.sum(call => week_points(timetable, call.result, :teacher))
+    and score.class == calls.sum(call => week_points(timetable, call.result, :class))
+}
+
+spec fn week_points(timetable: Timetable, finished: Week?, side: Side) -> Int {
+  week = finished else return 0
+  rules.points(timetable, week.turns, side)
+}
+
 pub fn play(plan: Plan, side: Side, seed: Int, weeks: Int) {
+  // The standings and the verdict count each finished week once, and nothing else.
+  claim before screens.standing(_, score, count) { is_term_so_far(plan.timetable, score, count) }
+  claim before screens.verdict(_, judged, score, count) {
+    judged == side and is_term_so_far(plan.timetable, score, count)
+  }
+
   var score = Score {}, habits = Habits(side), finished = 0
   for number in 1..=weeks {
+    invariant finished == number - 1 and is_term_so_far(plan.timetable, score, finished)
+
     Console.print("\n--- Week {number} of {weeks} ---")
 
     // Each week has its own dice, so that what the player did in one can't shift another's draws.
