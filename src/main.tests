@@ -57,6 +57,37 @@ test "a class plays a week to Friday, and has only one accusation" with scenario
   })
 }
 
+test "a teacher's points add up over the weeks, and are judged from the teacher's side"
+    with scenarios {
+  with_game(() => {
+    output = played("--side teacher --weeks 3 --seed 7", "t\nw\nt\nw\nw\nw\nt\n")
+    expect output.lines()
+        .filter(line => line.contains(" +") or line.starts_with("After"))
+        .last_items(7)
+        .join("\n")
+      == """
+          "It's today!" cries the class, and the teacher is caught holding the papers. Class +5.
+        After 1 week: teacher 0, class 5. The lead is -5, and par is 5.79.
+        After 2 weeks: teacher 0, class 5. The lead is -5, and par is 11.59.
+          "It's today!" cries the class, but the teacher waits. The accusation is spent. Teacher +5.
+          The teacher waits. The class crammed for nothing, and is worn out. Teacher +2.
+          SURPRISE! The exam lands on a class that was resting. Teacher +7.
+        After 3 weeks: teacher 14, class 5. The lead is 9, and par is 17.38.
+        """
+    expect output.contains("The exam comes, but the class crammed and is ready. No points.")
+    expect output.contains("\n\nThe class wins. You missed par by 8.38.\n")
+  })
+}
+
+test "either side can win, and a term that ends early is judged on its finished weeks"
+    with scenarios {
+  with_game(() => {
+    expect played("--side teacher --seed 3", "t\n").contains("You win! You beat par by 3.95.")
+    expect played("--side class --weeks 1 --seed 3", "r\n".repeat(4))
+      .contains("You win! You beat par by 6.05.")
+  })
+}
+
 test "a teacher who only waits still holds one exam a week" with scenarios {
   with_game(() => {
     output = played("--side teacher --weeks 3 --seed 1", "wait\n".repeat(12))

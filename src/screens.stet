@@ -3,6 +3,7 @@ import unicode
 import ./fraction { Fraction }
 import ./mix { Mix }
 import ./plan { Plan }
+import ./ratio
 import ./rules { Move, Score, Side, Situation, Turn }
 import ./timetable { Day, Timetable }
 
@@ -151,13 +152,39 @@ pub fn standing(plan: Plan, score: Score, weeks: Int) -> Text {
   "After {weeks.with_noun("week", "weeks")}: {points}. The lead is {score.lead()}, and par is {par.decimal()}."
 }
 
+fn lead_over_par(weekly_par: Fraction, score: Score, weeks: Int) -> Fraction {
+  spec lead = ratio.whole(score.teacher - score.class)
+  spec par = weekly_par.value().times(ratio.whole(weeks))
+  claim result.equals(lead.plus(par.negated()))
+  claim result.value().is_at_most(ratio.whole(0)) == lead.is_at_most(par)
+  claim ratio.whole(0).is_at_most(result.value()) == par.is_at_most(lead)
+
+  actual = Fraction(score.lead())
+  expected = weekly_par.times(Fraction(weeks))
+  prove expected.equals(par)
+  proof ratio.plus_keeps_equality(actual.value(), lead, expected.value().negated(), par.negated())
+  actual.minus(expected)
+}
+
 pub fn verdict(plan: Plan, player: Side, score: Score, weeks: Int) -> Text {
-  margin = player.gain(Fraction(score.lead()).minus(plan.par().times(Fraction(weeks))))
+  // The teacher wins by finishing above par, and the class by holding the lead below it.
+  spec lead = ratio.whole(score.teacher - score.class)
+  spec par = plan.par().value().times(ratio.whole(weeks))
+  spec winner = if lead.is_at_most(par) { Side.class } else { Side.teacher }
+  claim if lead.equals(par) {
+    result.starts_with("It's a draw")
+  } else if winner == player {
+    result.starts_with("You win!")
+  } else {
+    result.starts_with("The {winner.name} wins.")
+  }
+
+  margin = player.gain(lead_over_par(plan.par(), score, weeks))
   if margin.exceeds(Fraction(0)) {
     "You win! You beat par by {margin.decimal()}."
-  } else if margin == Fraction(0) {
-    "It's a draw: you finished exactly on par."
-  } else {
+  } else if Fraction(0).exceeds(margin) {
     "The {player.rival().name} wins. You missed par by {margin.negated().decimal()}."
+  } else {
+    "It's a draw: you finished exactly on par."
   }
 }
