@@ -1,6 +1,8 @@
 // These tests run the real main on a simulated machine.
+import random
 import server/scenarios { becomes_true, run_command, start_command }
 import ./fraction { Fraction }
+import ./rules { Move }
 
 fn with_game(scene: fn()) { scenarios.run(main, autostart: false, scene) }
 
@@ -121,6 +123,40 @@ test "the computer's choice doesn't depend on mine" (seed: Int) with scenarios {
     arguments = "--side class --weeks 1 --seed {seed}"
     had_exam = ["c", "r", "a"].map(move => played(arguments, move).contains("After 1 week"))
     expect had_exam[0] == had_exam[1] and had_exam[1] == had_exam[2]
+  })
+}
+
+// Two seeds with one timetable, on whose first Monday the computer draws this move and another.
+fn twin_seeds(move: Move) -> (Int, Int) {
+  var earlier = Map<Timetable, Int>()
+  for seed in 0..100_000 {
+    lessons = Timetable.from_seed(seed)
+    twin = earlier.get_or_insert(lessons, seed)
+    if twin == seed { continue }
+    draws = [seed, twin].map(one => {
+      var dice = random.stream(one, 1)
+      Plan(lessons).draw(rules.week_start, move.side, edit dice)
+    })
+
+    if draws[0] == move and draws[1] != move { return (seed, twin) }
+  }
+
+  panic("so many seeds have such twins")
+}
+
+test "a game looks the same whatever is sealed, until I've moved" with scenarios {
+  sealed = each(Move.all)
+  (seed, twin) = twin_seeds(sealed)
+  with_game(() => {
+    arguments = "--side {sealed.side.rival().name} --weeks 1 --seed"
+    advice = "odds\nkey\nhelp\npeek\n"
+    expect played("{arguments} {seed}", advice).trim_suffix("{seed}.\n")
+      == played("{arguments} {twin}", advice).trim_suffix("{twin}.\n")
+
+    // The choices really were different.
+    moved = if sealed.side is :teacher { "rest\n" } else { "wait\n" }
+    expect played("{arguments} {seed}", moved).trim_suffix("{seed}.\n")
+      != played("{arguments} {twin}", moved).trim_suffix("{twin}.\n")
   })
 }
 

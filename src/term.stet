@@ -9,6 +9,21 @@ import ./rules { Move, Score, Side, Situation, Turn, Week }
 import ./screens
 import ./timetable { Timetable }
 
+// All that the player sees and does while the computer's choice is sealed. It mustn't be given that
+// choice, or the dice.
+fn take_move(plan: Plan, side: Side, today: Situation) -> Move {
+  claim if succeeds { result.side == side and today.allows(result) }
+
+  Console.print(screens.morning(plan.timetable, today.day, side.rival()))
+  moves = today.moves(side)
+  if moves.size > 1 { player.ask_move(plan, today, side) } else { moves[0] }
+}
+
+fn show_turn(plan: Plan, side: Side, today: Situation, turn: Turn) {
+  Console.print(screens.outcome(plan.timetable, today.day, turn))
+  if today.moves(side).size > 1 { Console.print(screens.chances(plan, today, side.rival())) }
+}
+
 pub fn play_day(plan: Plan, side: Side, today: Situation, edit dice: Rng) -> Turn {
   // The computer draws once, before anything is read, and what it drew is what it plays.
   claim before io.read_stdin_line(_) { Plan.draw returned _ }
@@ -18,20 +33,30 @@ pub fn play_day(plan: Plan, side: Side, today: Situation, edit dice: Rng) -> Tur
     last Plan.draw returned move and result.move_of(side.rival()) == move
   }
 
+  // The draw is a secret until the player has moved. Before then, all that's printed comes from one
+  // call, whose arguments were fixed before the draw.
+  claim never uses Console except [take_move, show_turn]
+  claim take_move.calls.size == 1
+  claim before take_move(shown, mover, day) {
+    identical(shown, plan) and mover == side and day == today
+  }
+
+  claim before show_turn(_, _, _, _) { take_move returned _ }
+
+  // The player's move is played too.
+  claim if succeeds {
+    last take_move returned move and result.move_of(side) == move
+  }
+
   claim if succeeds { today.allows(result.teacher) and today.allows(result.class) }
 
   sealed = plan.draw(today, side.rival(), edit dice)
-  Console.print(screens.morning(plan.timetable, today.day, side.rival()))
-  moves = today.moves(side)
-  has_choice = moves.size > 1
-  turn = Turn.of(sealed, if has_choice { player.ask_move(plan, today, side) } else { moves[0] })
-
-  Console.print(screens.outcome(plan.timetable, today.day, turn))
-  if has_choice { Console.print(screens.chances(plan, today, side.rival())) }
+  turn = Turn.of(sealed, take_move(plan, side, today))
+  show_turn(plan, side, today, turn)
   turn
 }
 
-fn play_week(plan: Plan, side: Side, edit dice: Rng) -> Week {
+fn play_week(plan: Plan, side: Side, edit dice: Rng) -> Week uses Stdin, Console {
   // A week that counts has had exactly one exam.
   claim if succeeds { result.turns.count(turn => turn.teacher is :test) == 1 }
 
@@ -39,6 +64,9 @@ fn play_week(plan: Plan, side: Side, edit dice: Rng) -> Week {
   claim if succeeds {
     play_day.calls.map(call => call.result) == result.turns.map(turn => some(turn))
   }
+
+  // It has the dice, so it prints nothing of its own.
+  claim never uses Console except [play_day]
 
   var week = Week.new()
   while week.today is some(today) { week.play(play_day(plan, side, today, edit dice)) }
