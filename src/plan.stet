@@ -67,6 +67,12 @@ pub fn Plan.strategy(self, side: Side) -> Strategy {
 pub fn Plan.draw(self, situation: Situation, side: Side, edit dice: Rng) -> Move {
   claim result.side == side and situation.allows(result)
 
+  // It's the outcome of one draw from the solved mix for this situation and this side.
+  claim Mix.draw.calls.size == 1
+  claim last Mix.draw(hat, _) returned choice
+    and hat == @mix(situation, side)
+    and situation.moves(side).get(choice) == result
+
   situation.moves(side)[@mix(situation, side).draw(edit dice)]
 }
 

@@ -20,6 +20,11 @@ fn take_move(plan: Plan, side: Side, today: Situation) -> Move {
 }
 
 fn show_turn(plan: Plan, side: Side, today: Situation, turn: Turn) {
+  // The chances that it shows are the computer's own, for today.
+  claim before screens.chances(shown, day, whose) {
+    identical(shown, plan) and day == today and whose == side.rival()
+  }
+
   Console.print(screens.outcome(plan.timetable, today.day, turn))
   if today.moves(side).size > 1 { Console.print(screens.chances(plan, today, side.rival())) }
 }
@@ -33,6 +38,11 @@ pub fn play_day(plan: Plan, side: Side, today: Situation, edit dice: Rng) -> Tur
     last Plan.draw returned move and result.move_of(side.rival()) == move
   }
 
+  // It draws from its own side's mix for today, by this plan.
+  claim before Plan.draw(used, day, whose, _) {
+    identical(used, plan) and day == today and whose == side.rival()
+  }
+
   // The draw is a secret until the player has moved. Before then, all that's printed comes from one
   // call, whose arguments were fixed before the draw.
   claim never uses Console except [take_move, show_turn]
@@ -42,6 +52,15 @@ pub fn play_day(plan: Plan, side: Side, today: Situation, edit dice: Rng) -> Tur
   }
 
   claim before show_turn(_, _, _, _) { take_move returned _ }
+
+  // What's shown afterward is the turn that counts.
+  claim if succeeds {
+    last show_turn(shown, mover, day, turn) returned _
+      and identical(shown, plan)
+      and mover == side
+      and day == today
+      and turn == result
+  }
 
   // The player's move is played too.
   claim if succeeds {

@@ -9,6 +9,33 @@ grep -q usage out
 grep -q "This term's timetable" out
 grep -q 'exactly 172595/29792 a week' out
 
+# Reads a term that was played as side $1. Wherever the computer showed the same chances, it has to
+# have made each move that often, to within five standard deviations.
+draws_follow_chances() {
+  awk -v side="$1" '
+    /^(Mon|Tues|Wednes|Thurs)day:/ { day = $1 }
+    /(No points|[+][0-9]+)[.]$/ {
+      if (side == "class") move = /waits/ ? "wait" : "test"
+      else move = /cries/ ? "accuse" : /crammed/ ? "cram" : "rest"
+    }
+    /chances: / { sub(/.*chances: /, day " "); days[$0]++; made[$0, move]++; total++ }
+    END {
+      for (shown in days) {
+        count = split(shown, words, /[ ,.]+/)
+        for (i = 2; i <= count; i++) {
+          if (words[i] !~ /^[a-z]+$/) continue
+          chance = split(words[i + 1], parts, "/") == 2 ? parts[1] / parts[2] : parts[1]
+          error = made[shown, words[i]] - days[shown] * chance
+          if (error * error > 25 * days[shown] * chance * (1 - chance)) {
+            print "drew " words[i] " " made[shown, words[i]] + 0 " times in " days[shown] ": " shown
+            exit 1
+          }
+        }
+      }
+      if (total < 20000) { print "too few chances were shown"; exit 1 }
+    }'
+}
+
 # A long term on each side has as many exams as weeks, and ends with a grade.
 weeks=20000
 for side in teacher class; do
@@ -19,6 +46,7 @@ for side in teacher class; do
   "$PROGRAM" --side $side --weeks $weeks --seed 11 < moves > out
   [ "$(grep -cE 'The exam (comes|lands)|caught holding the papers' out)" = $weeks ]
   grep -q '^Grade: ' out
+  draws_follow_chances $side < out
 done
 
 # An answer of a megabyte is refused like any other wrong one.
