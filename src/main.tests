@@ -184,6 +184,39 @@ test "the odds show today's table, and its solution as exact fractions" with sce
   })
 }
 
+test "the key shows the timetable, each day's mixes and the chances for the exam's day"
+    with scenarios {
+  with_game(() => {
+    // By hand, Tuesday's chance is 75% of 20%, and Wednesday's is 75% of 80% of 14%.
+    expect played("--key --seed 7", "") == """
+      This term's timetable:
+        Day        Subject    Surprise  Fatigue
+        Monday     Latin            10        5
+        Tuesday    History           8        2
+        Wednesday  Logic            12        2
+        Thursday   Geography         7        3
+        Friday     Biology           0        -
+
+      The answer key, worked backward from Friday:
+        Day         Teacher's best mix  Class's best mix      Lead to come
+        Friday      test 100%           rest 100%                     0.00
+        Thursday*   test 30%, wait 70%  cram 70%, rest 30%            2.10
+        Thursday    test 29%, wait 71%  rest 59%, accuse 41%          2.06
+        Wednesday*  test 14%, wait 86%  cram 71%, rest 29%            3.51
+        Wednesday   test 14%, wait 86%  cram 71%, rest 29%            3.48
+        Tuesday*    test 20%, wait 80%  cram 45%, rest 55%            4.41
+        Tuesday     test 20%, wait 80%  cram 45%, rest 55%            4.38
+        Monday      test 25%, wait 75%  rest 72%, accuse 28%          5.79
+        * with the accusation already spent
+      With best play the exam falls on Mon 25%, Tue 15%, Wed 9%, Thu 15%, Fri 36%,
+      and the teacher leads by exactly 172595/29792 a week on average.
+
+      To play this term again, use --seed 7.
+
+      """
+  })
+}
+
 test "asking for advice doesn't make the computer draw again" (seed: Int) with scenarios {
   set_time_limit(120s)
   with_game(() => {

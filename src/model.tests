@@ -9,6 +9,7 @@ import ./timetable { Day, Timetable }
 pub type Strategy = Map<Situation, Mix>
 
 const test = 0
+const wait = 1
 const cram = 0
 const rest = 1
 const accuse = 2
@@ -48,6 +49,29 @@ fn lead(
 
 pub fn average_lead(timetable: Timetable, teacher: Strategy, class: Strategy) -> Fraction {
   lead(timetable, teacher, class, 0, true)
+}
+
+// The chance that the exam is on day `exam`, if it's still to come on the morning of `day`.
+pub fn exam_chance(
+  teacher: Strategy,
+  class: Strategy,
+  exam: Int,
+  day: Int = 0,
+  can_accuse: Bool = true,
+) -> Fraction {
+  if day == 4 { return Fraction(1) }
+  today = Situation { day: Day.all[day], has_accusation: can_accuse }
+  if day == exam {
+    return Fraction(teacher[today].weights[test], teacher[today].total)
+  }
+
+  var later = Fraction(0)
+  for column, weight in class[today].weights {
+    chance = exam_chance(teacher, class, exam, day + 1, can_accuse and column != accuse)
+    later = later.plus(Fraction(weight, class[today].total).times(chance))
+  }
+
+  Fraction(teacher[today].weights[wait], teacher[today].total).times(later)
 }
 
 // Every way of playing that leaves nothing to chance.

@@ -23,6 +23,13 @@ test "the chances of the exam's days add up to one" (timetable: Timetable) {
   expect total == Fraction(1)
 }
 
+test "each day's chance of the exam is the model's" (timetable: Timetable) {
+  plan = Plan(timetable)
+  expect plan.exam_chances() == List.filled_by(5, day => {
+    model.exam_chance(plan.strategy(:teacher), plan.strategy(:class), day)
+  })
+}
+
 test "the computer draws each move about as often as it says" {
   plan = Plan(Timetable.from_seed(3))
   today = each(rules.situations)

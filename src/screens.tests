@@ -1,3 +1,5 @@
+import ./model
+
 // Par is 172595/29792 a week, which is about 5.79.
 fn sample_plan() -> Plan { Plan(Timetable.from_seed(7)) }
 
@@ -14,4 +16,24 @@ test sample_verdict {
   :class, 0, 5, 1              => "You win! You beat par by 10.79."
   :teacher, 172_600, 5, 29_792 => "It's a draw: you finished exactly on par."
   :class, 172_600, 5, 29_792   => "It's a draw: you finished exactly on par."
+}
+
+test "the key prints each day's chance of the exam beside that day" (timetable: Timetable) {
+  plan = Plan(timetable)
+  [mon, tue, wed, thu, fri] = List.filled_by(5, day => {
+    model.exam_chance(plan.strategy(:teacher), plan.strategy(:class), day).percent()
+  }) else panic("a week has five days")
+
+  expect answer_key(plan)
+    .contains("falls on Mon {mon}, Tue {tue}, Wed {wed}, Thu {thu}, Fri {fri},")
+}
+
+test "the odds show a table with the accusation in it" {
+  // After waiting, Tuesday is worth 4.38, or 4.41 with the accusation spent.
+  expect odds(sample_plan(), rules.week_start).contains("""
+              cram   rest  accuse
+        test  0.00  10.00   -5.00
+        wait  9.38   4.38    9.41
+        With best play today too, it's 5.79.
+      """)
 }
