@@ -43,6 +43,24 @@ pub spec fn Mix.mean(self, values: [Ratio]) -> Ratio {
   @mean(values[..choice]).plus(chance.times(value))
 }
 
+pub proof fn Mix.mean_keeps_order(self, lows: [Ratio], highs: [Ratio]) {
+  require lows.size == highs.size, every at in 0..lows.size { lows[at].is_at_most(highs[at]) }
+  claim @mean(lows).is_at_most(@mean(highs))
+
+  if lows.size > 0 {
+    last = lows.size - 1
+    chance = Ratio { top: @weights.get(last) else 0, bottom: @total }
+    @mean_keeps_order(lows[..last], highs[..last])
+    ratio.times_keeps_order(chance, lows[last], highs[last])
+    ratio.plus_keeps_order(
+      @mean(lows[..last]),
+      @mean(highs[..last]),
+      chance.times(lows[last]),
+      chance.times(highs[last]),
+    )
+  }
+}
+
 pub proof fn Mix.mean_of_negated(self, values: [Ratio]) {
   claim @mean(values.map(value => value.negated())) == @mean(values).negated()
 }

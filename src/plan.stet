@@ -1,5 +1,6 @@
 // The best way to play a timetable, found by solving each day's table from Friday back to Monday.
 import random { Rng }
+import ./best_play { DayGame, Matchup, Replies, day_game, is_as_good }
 import ./fraction { Fraction }
 import ./mix { Mix }
 import ./rules { Move, Side, Situation, Turn }
@@ -14,6 +15,8 @@ pub type Strategy = Map<Situation, Mix>
 
 // The lead that a turn gains today, plus what's expected from the days after it.
 pub fn lead_from(timetable: Timetable, today: Situation, turn: Turn, outlook: Outlook) -> Fraction {
+  claim result.equals(day_game(timetable, today, outlook).lead(turn.teacher, turn.class))
+
   lead = Fraction(rules.score(timetable, today.day, turn).lead())
   tomorrow = today.after(turn) else return lead
   lead.plus(outlook.get(tomorrow) else panic("later days are worked out first"))
@@ -21,6 +24,14 @@ pub fn lead_from(timetable: Timetable, today: Situation, turn: Turn, outlook: Ou
 
 // The teacher picks the row, and the class the column, in the order of `Situation.moves`.
 fn payoff_table(timetable: Timetable, today: Situation, outlook: Outlook) -> Payoffs {
+  claim result.rows.size == today.moves(:teacher).size
+  claim result.width() == today.moves(:class).size
+  claim every row, teacher in today.moves(:teacher) {
+    every column, class in today.moves(:class) {
+      result.rows[row][column].equals(day_game(timetable, today, outlook).lead(teacher, class))
+    }
+  }
+
   rows = today.moves(:teacher).map(teacher => {
     today.moves(:class).map(class => lead_from(timetable, today, Turn { teacher, class }, outlook))
   })
@@ -28,18 +39,71 @@ fn payoff_table(timetable: Timetable, today: Situation, outlook: Outlook) -> Pay
   Payoffs { rows }
 }
 
+// Whether each side's mix gets it the solution's value or better, whatever the other does today.
+spec fn solves(solution: Solution, game: DayGame) -> Bool {
+  game.secures(:teacher, solution.rows, solution.value.value())
+    and game.secures(:class, solution.columns, solution.value.value())
+}
+
+fn solve_day(timetable: Timetable, today: Situation, outlook: Outlook) -> Solution {
+  spec game = day_game(timetable, today, outlook)
+  claim solves(result, game)
+
+  payoffs = payoff_table(timetable, today, outlook)
+  solution = payoffs.solve()
+  prove every column, class in today.moves(:class) {
+    solution.value.value().is_at_most(game.average_lead(solution.rows, class))
+  } by {
+    solution.rows.mean_keeps_order(payoffs.column_values(column), game.leads(class))
+  }
+
+  prove every row, teacher in today.moves(:teacher) {
+    game.average_lead(solution.columns, teacher).is_at_most(solution.value.value())
+  } by {
+    prove every column, class in today.moves(:class) {
+      game.leads(teacher)[column] == game.lead(teacher, class)
+    }
+
+    solution.columns.mean_keeps_order(game.leads(teacher), payoffs.row_values(row))
+  }
+
+  solution
+}
+
+spec fn are_solved(
+  timetable: Timetable,
+  solutions: Map<Situation, Solution>,
+  outlook: Outlook,
+) -> Bool {
+  every today, solution in solutions {
+    outlook.get(today) == solution.value and solves(solution, day_game(timetable, today, outlook))
+  }
+}
+
 pub type Plan {
   pub readonly timetable: Timetable,
   solutions: Map<Situation, Solution>,
   outlook: Outlook,
 }
+  // Each day's mixes are the best, given what the later days are worth.
+  claim every today in rules.situations { @solutions.has(today) }
+  claim are_solved(@timetable, @solutions, @outlook)
 
 pub fn Plan.new(timetable: Timetable) -> Plan {
+  claim result.timetable == timetable
+
   var solutions = Map<Situation, Solution>(), outlook = Map<Situation, Fraction>()
-  for situation in rules.situations.reversed() {
-    solution = payoff_table(timetable, situation, outlook).solve()
+  for at, situation in reverse rules.situations {
+    invariant every today: Situation { solutions.has(today) == rules.situations[at..].has(today) }
+    invariant are_solved(timetable, solutions, outlook)
+
+    solution = solve_day(timetable, situation, outlook)
+    spec before = outlook
     outlook[situation] = solution.value
     solutions[situation] = solution
+    prove every today in rules.situations[at..] {
+      day_game(timetable, today, outlook) == day_game(timetable, today, before)
+    }
   }
 
   Plan { timetable, solutions, outlook }
@@ -60,6 +124,15 @@ pub fn Plan.mix(self, situation: Situation, side: Side) -> Mix {
 }
 
 pub fn Plan.strategy(self, side: Side) -> Strategy {
+  // These are the mixes that the computer draws from, and no replies to them beat par on average.
+  claim every today in rules.situations { result.get(today) == @mix(today, side) }
+  claim every replies: Replies {
+    week = Matchup { timetable: @timetable, side, strategy: result, replies }
+    is_as_good(side, week.lead(), @par().value())
+  } by {
+    Matchup { timetable: @timetable, side, strategy: result, replies }.is_secured(@outlook)
+  }
+
   Map.of(rules.situations, situation => (situation, @mix(situation, side)))
 }
 

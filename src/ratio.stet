@@ -46,6 +46,11 @@ pub proof fn plus_keeps_equality(a: Ratio, b: Ratio, c: Ratio, d: Ratio) {
   claim a.plus(c).equals(b.plus(d))
 }
 
+pub proof fn times_keeps_order(factor: Ratio, a: Ratio, b: Ratio) {
+  require factor.top >= 0, a.is_at_most(b)
+  claim factor.times(a).is_at_most(factor.times(b))
+}
+
 pub proof fn times_keeps_equality(a: Ratio, b: Ratio, factor: Ratio) {
   require a.equals(b)
   claim a.times(factor).equals(b.times(factor))

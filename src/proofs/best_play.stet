@@ -1,0 +1,73 @@
+// Why a week can be worked out backward, a day at a time.
+part of best_play
+
+// The same day, with a tomorrow that's at least as good for this side.
+spec fn DayGame.improves_on(self, other: DayGame, side: Side) -> Bool {
+  @timetable == other.timetable
+    and @today == other.today
+    and is_as_good(side, @if_accused, other.if_accused)
+    and is_as_good(side, @otherwise, other.otherwise)
+}
+
+proof fn better_turn(side: Side, better: DayGame, worse: DayGame, move: Move, reply: Move) {
+  require better.improves_on(worse, side)
+  claim is_as_good(side, better.lead(move, reply), worse.lead(move, reply))
+}
+
+proof fn better_day(side: Side, better: DayGame, worse: DayGame, mix: Mix, reply: Move) {
+  require better.improves_on(worse, side)
+  claim is_as_good(side, better.average_lead(mix, reply), worse.average_lead(mix, reply))
+
+  prove every at, move in better.today.moves(reply.side.rival()) {
+    is_as_good(side, better.leads(reply)[at], worse.leads(reply)[at])
+  } by {
+    better_turn(side, better, worse, move, reply)
+  }
+
+  if side is :teacher {
+    mix.mean_keeps_order(worse.leads(reply), better.leads(reply))
+  } else {
+    mix.mean_keeps_order(better.leads(reply), worse.leads(reply))
+  }
+}
+
+// Whether today goes at least as well for `judge` as the outlook says, if the later days do.
+spec fn Matchup.day_meets(self, outlook: Outlook, judge: Side, today: Situation) -> Bool {
+  mix = @strategy.get(today) else return false
+  lead = day_game(@timetable, today, outlook).average_lead(mix, @reply(today))
+  is_as_good(judge, lead, expected(outlook, today))
+}
+
+proof fn Matchup.week_meets(self, outlook: Outlook, judge: Side, today: Situation) {
+  require every situation in rules.situations { @day_meets(outlook, judge, situation) }
+  require rules.situations.has(today)
+  decreases 4 - Int(today.day)
+  claim is_as_good(judge, @lead_from(today), expected(outlook, today))
+
+  if today.day.next is some(day) {
+    accused = Situation { day, has_accusation: false }
+    unaccused = Situation { ..today, day }
+    @week_meets(outlook, judge, accused)
+    @week_meets(outlook, judge, unaccused)
+    game = DayGame {
+      timetable: @timetable,
+      today,
+      if_accused: @lead_from(accused),
+      otherwise: @lead_from(unaccused),
+    }
+
+    better_day(judge, game, day_game(@timetable, today, outlook), @strategy[today], @reply(today))
+  }
+}
+
+// Mixes that secure the outlook on each day secure it for the week, against any replies.
+pub proof fn Matchup.is_secured(self, outlook: Outlook) {
+  require every today in rules.situations {
+    @strategy.get(today) is some(mix)
+      and day_game(@timetable, today, outlook).secures(@side, mix, expected(outlook, today))
+  }
+
+  claim is_as_good(@side, @lead(), expected(outlook, rules.week_start))
+
+  @week_meets(outlook, @side, rules.week_start)
+}
