@@ -1,8 +1,10 @@
 // How often one side made each move, and the most that a rival who knew that could make of it.
+import ./best_play { DayGame, Matchup, Replies, day_game, is_as_good }
 import ./fraction { Fraction }
 import ./mix { Mix }
-import ./plan { Plan, Strategy, lead_from }
+import ./plan { Outlook, Plan, Strategy, lead_from }
 import ./rules { Move, Side, Situation, Turn, Week }
+import ./timetable { Timetable }
 
 // The counts are in the order of `Situation.moves`.
 pub type Habits { pub readonly side: Side, counts: Map<Situation, List<Int>> = Map() }
@@ -29,32 +31,123 @@ fn Habits.strategy(self, plan: Plan) -> Strategy {
   })
 }
 
-// A rival's best moves, and how much more than par they gain in an average week.
-pub data Exploit { replies: Map<Situation, Move>, gain: Fraction }
+// A rival's best moves, the teacher's lead in an average week of them, and how much more than par
+// that gains the rival.
+pub data Exploit { replies: Replies, lead: Fraction, gain: Fraction }
+
+// Whether the exploit's replies reach its lead, and no others do better for the rival.
+spec fn Exploit.is_best(self, timetable: Timetable, side: Side, strategy: Strategy) -> Bool {
+  @lead.equals(Matchup { timetable, side, strategy, replies: @replies }.lead())
+    and every replies: Replies {
+      is_as_good(side, Matchup { timetable, side, strategy, replies }.lead(), @lead.value())
+    }
+}
+
+// A rival's move, and the teacher's average lead from then on.
+data Reply { move: Move, lead: Fraction }
+
+fn try_reply(
+  timetable: Timetable,
+  today: Situation,
+  mix: Mix,
+  reply: Move,
+  outlook: Outlook,
+) -> Reply {
+  spec game = day_game(timetable, today, outlook)
+  claim mix.weights.size == today.moves(reply.side.rival()).size
+  claim result.move == reply and result.lead.equals(game.average_lead(mix, reply))
+
+  leads = today.moves(reply.side.rival())
+    .map(move => lead_from(timetable, today, Turn.of(move, reply), outlook))
+  spec values = leads.map(lead => lead.value())
+  prove every at, move in today.moves(reply.side.rival()) {
+    values[at].equals(game.lead(move, reply))
+  }
+
+  proof mix.mean_keeps_order(values, game.leads(reply))
+  proof mix.mean_keeps_order(game.leads(reply), values)
+  Reply { move: reply, lead: mix.average(leads) }
+}
+
+spec fn Reply.is_best(self, game: DayGame, side: Side, mix: Mix) -> Bool {
+  game.today.moves(side.rival()).has(@move)
+    and @lead.equals(game.average_lead(mix, @move))
+    and game.secures(side, mix, @lead.value())
+}
+
+// Of replies that are as good as each other, this takes the first.
+fn best_reply(
+  timetable: Timetable,
+  today: Situation,
+  side: Side,
+  mix: Mix,
+  outlook: Outlook,
+) -> Reply {
+  spec game = day_game(timetable, today, outlook)
+  claim result.is_best(game, side, mix)
+
+  rival = side.rival()
+  moves = today.moves(rival)
+  var best = try_reply(timetable, today, mix, moves[0], outlook)
+  for at in 1..moves.size {
+    invariant moves.has(best.move) and best.lead.equals(game.average_lead(mix, best.move))
+    invariant every done in 0..at {
+      is_as_good(side, game.average_lead(mix, moves[done]), best.lead.value())
+    }
+
+    reply = try_reply(timetable, today, mix, moves[at], outlook)
+    if rival.gain(reply.lead).exceeds(rival.gain(best.lead)) { best = reply }
+  }
+
+  best
+}
 
 fn best_replies(plan: Plan, side: Side, strategy: Strategy) -> Exploit {
-  rival = side.rival()
+  claim result.is_best(plan.timetable, side, strategy)
+  claim {
+    over_par = result.lead.value().plus(plan.par().value().negated())
+    result.gain.equals(if side is :class { over_par } else { over_par.negated() })
+  }
+
+  timetable = plan.timetable
   var replies = Map<Situation, Move>(), outlook = Map<Situation, Fraction>()
-  for today in rules.situations.reversed() {
-    moves = today.moves(side)
-    for reply in today.moves(rival) {
-      lead = strategy[today].average(moves.map(move => {
-        lead_from(plan.timetable, today, Turn.of(move, reply), outlook)
-      }))
+  for at, today in reverse rules.situations {
+    invariant every done in rules.situations[at..] {
+      strategy.get(done) is some(mix)
+        and replies.get(done) is some(move)
+        and outlook.get(done) is some(lead)
+        and Reply { move, lead }.is_best(day_game(timetable, done, outlook), side, mix)
+    }
 
-      if outlook.get(today) is some(best) and not rival.gain(lead).exceeds(rival.gain(best)) {
-        continue
-      }
-
-      outlook[today] = lead
-      replies[today] = reply
+    reply = best_reply(timetable, today, side, strategy[today], outlook)
+    spec before = outlook
+    outlook[today] = reply.lead
+    replies[today] = reply.move
+    prove every done in rules.situations[at..] {
+      day_game(timetable, done, outlook) == day_game(timetable, done, before)
     }
   }
 
-  Exploit { replies, gain: rival.gain(outlook[rules.week_start].minus(plan.par())) }
+  proof Matchup { timetable, side, strategy, replies }.is_reached(outlook)
+  prove every others: Replies {
+    is_as_good(
+      side,
+      Matchup { timetable, side, strategy, replies: others }.lead(),
+      best_play.expected(outlook, rules.week_start),
+    )
+  } by {
+    Matchup { timetable, side, strategy, replies: others }.is_secured(outlook)
+  }
+
+  lead = outlook[rules.week_start]
+  Exploit { replies, lead, gain: side.rival().gain(lead.minus(plan.par())) }
 }
 
-pub fn Habits.exploit(self, plan: Plan) -> Exploit { best_replies(plan, @side, @strategy(plan)) }
+pub fn Habits.exploit(self, plan: Plan) -> Exploit {
+  claim result.is_best(plan.timetable, @side, @strategy(plan))
+
+  best_replies(plan, @side, @strategy(plan))
+}
 
 // What the habit in this one situation would give away each week, if all the others were perfect.
 pub fn Habits.cost_of(self, plan: Plan, situation: Situation) -> Fraction {

@@ -51,23 +51,48 @@ test "with no habits there's nothing to exploit" (timetable: Timetable, side: Si
   expect Habits(side).exploit(Plan(timetable)).gain == Fraction(0)
 }
 
+fn picked_week(picks: [(u8, u8)]) -> Week {
+  var week = Week.new()
+  for (one, other) in picks {
+    today = week.today else break
+    teacher = today.moves(:teacher)
+    class = today.moves(:class)
+    week.play(Turn.of(teacher[Int(one) % teacher.size], class[Int(other) % class.size]))
+  }
+
+  week
+}
+
+test "the rival faces the moves that I made, or the best mix where I made none" (
+  side: Side,
+  picks: List<[(u8, u8); 5]>,
+) {
+  weeks = picks.map(one => picked_week(one))
+  var habits = Habits(side)
+  for week in weeks { habits.record(week) }
+
+  plan = sample_plan()
+  for today in rules.situations {
+    made = weeks.filter_map(week => {
+      turn = try week.turns.get(Int(today.day))
+      has_accused = week.turns[..Int(today.day)].any(earlier => earlier.class is :accuse)
+      if has_accused == today.has_accusation { return none }
+      some(if side is :teacher { turn.teacher } else { turn.class })
+    })
+
+    counts = today.moves(side).map(move => made.count(other => other == move))
+    expect habits.strategy(plan)[today].weights
+      == if made.is_empty() { plan.mix(today, side).weights } else { counts }
+  }
+}
+
 test "the replies gain what's reported, and nothing gains more" (
   timetable: Timetable,
   side: Side,
   weeks: List<[(u8, u8); 5]>,
 ) {
   var habits = Habits(side)
-  for picks in weeks {
-    var week = Week.new()
-    for (one, other) in picks {
-      today = week.today else break
-      teacher = today.moves(:teacher)
-      class = today.moves(:class)
-      week.play(Turn.of(teacher[Int(one) % teacher.size], class[Int(other) % class.size]))
-    }
-
-    habits.record(week)
-  }
+  for picks in weeks { habits.record(picked_week(picks)) }
 
   plan = Plan(timetable)
   exploit = habits.exploit(plan)

@@ -79,10 +79,9 @@ fn summary(plan: Plan, habits: Habits, exploit: Exploit) -> Text {
     return "A {rival.name} that knew all your habits could still have done no better than par."
   }
 
-  lead = plan.par().plus(rival.gain(exploit.gain))
   """
     A {rival.name} that knew your habits and made those replies would gain {exploit.gain.decimal()} a week
-    on you: the lead would average {lead.decimal()}, where par is {plan.par().decimal()}.
+    on you: the lead would average {exploit.lead.decimal()}, where par is {plan.par().decimal()}.
     """
 }
 

@@ -71,3 +71,18 @@ pub proof fn Matchup.is_secured(self, outlook: Outlook) {
 
   @week_meets(outlook, @side, rules.week_start)
 }
+
+// Replies that reach the outlook on each day reach it over the week.
+pub proof fn Matchup.is_reached(self, outlook: Outlook) {
+  require every today in rules.situations {
+    @strategy.get(today) is some(mix)
+      and day_game(@timetable, today, outlook)
+        .average_lead(mix, @reply(today))
+        .equals(expected(outlook, today))
+  }
+
+  claim @lead().equals(expected(outlook, rules.week_start))
+
+  @week_meets(outlook, :teacher, rules.week_start)
+  @week_meets(outlook, :class, rules.week_start)
+}
