@@ -11,7 +11,8 @@
 2. An expected exam scores nothing for the teacher.
 3. The class accuses at most once a week.
 4. The computer's chances are exact fractions that add up to one, and it draws by those chances.
-5. The computer draws its choice before it reads mine, and sticks to it.
+5. The computer draws its choice before it reads mine, and sticks to it. Nothing that I'm shown
+   before I move gives that choice away.
 6. The computer plays the best mix: no way of playing beats par against it on average.
 7. What the report card says a rival could have scored against my habits is exactly the most that
    one could.
@@ -20,7 +21,8 @@
 - A term keeps one timetable, with no subject twice, so that habits can show from week to week.
 - Fatigue is only charged for a wasted cram, and doesn't carry over to the next day.
 - Nobody is asked anything on Friday.
-- The seed is only shown at the end, since it gives away the computer's draws.
+- The seed is only shown at the end, since it gives away the computer's draws. A fresh one has 15
+  digits, so that it can't be found by trying each against the timetable.
 - Answers may be in any case, and any start of a word will do. A wrong one is asked again.
 - `quit`, or the end of the input, drops the unfinished week, reports on the others and exits with
   0. Input that can't be read exits with 1, and a wrong option with 2.

@@ -10,7 +10,10 @@ import ./timetable { Timetable }
 // Moves are read nowhere but in `play_day`, whose claims put the computer's draw first.
 claim never uses Stdin except [term.play_day, player.ask_side]
 
-const fresh_seeds = 1_000_000  // Few enough that a seed is easy to type in again.
+// The seed gives away the computer's draws, and anyone can try seeds until one makes the timetable
+// that's shown. So there have to be far too many to try.
+const min_fresh_seed = 100_000_000_000_000
+const fresh_seeds = 9 * min_fresh_seed  // These are the numbers with 15 digits.
 
 type Weeks = Int where it >= 1, "has to be at least 1"
 
@@ -25,7 +28,7 @@ data Options {
 Options is cli.Cli { side as "--side", weeks as "--weeks N", seed as "--seed N" }
 
 fn run(options: Options) {
-  seed = options.seed else Random.below(fresh_seeds)
+  seed = options.seed else (min_fresh_seed + Random.below(fresh_seeds))
   plan = Plan(Timetable.from_seed(seed))
   lessons = screens.timetable_text(plan.timetable)
   if options.key {

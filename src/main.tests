@@ -160,6 +160,17 @@ test "a game looks the same whatever is sealed, until I've moved" with scenarios
   })
 }
 
+test "a fresh seed is too large to search for, and is only shown at the end" with scenarios {
+  with_game(() => {
+    arguments = "--side teacher --weeks 1"
+    output = played(arguments, "wait\nwait\n")
+    (game, ending) = output.cut_text("To play this term again, use --seed ")
+    seed = ending?.trim_suffix(".\n").to_int() else panic("the last line has the seed")
+    expect seed > 1_000_000_000_000 and not game.contains("{seed}")
+    expect played("{arguments} --seed {seed}", "wait\nwait\n") == output
+  })
+}
+
 test "each question is shown before its answer is awaited" with scenarios {
   with_game(() => {
     game = start_command("--side teacher --weeks 1 --seed 3", has_terminal: true)
