@@ -108,6 +108,25 @@ test "an answer that isn't one of my moves is asked again, and changes nothing" 
   })
 }
 
+test "any start of a word will do, in any case" with scenarios {
+  with_game(() => {
+    arguments = "--weeks 1 --seed 3"
+    expect played(arguments, "Tea\nod\nWAI\ntes\n")
+      == played(arguments, "teacher\nodds\nwait\ntest\n")
+  })
+}
+
+test "a term that ends early has the verdict and the report card of a shorter one" with scenarios {
+  with_game(() => {
+    moves = "w\nw\nt\nt\nw\nt\n"
+    (_, early) =
+      played("--side teacher --weeks 30 --seed 7", moves + "w\n").cut_text("doesn't count.\n")
+    ending = early else panic("the fourth week is dropped")
+    expect ending.contains("Grade: ")
+    expect played("--side teacher --weeks 3 --seed 7", moves).ends_with(ending)
+  })
+}
+
 test "quitting, or the input's end, keeps only the finished weeks" with scenarios {
   with_game(() => {
     output = played("--side teacher --seed 3", each("t\nw\nquit\nt\n", "t\nw\n"))
@@ -162,12 +181,12 @@ test "a game looks the same whatever is sealed, until I've moved" with scenarios
 
 test "a fresh seed is too large to search for, and is only shown at the end" with scenarios {
   with_game(() => {
-    arguments = "--side teacher --weeks 1"
-    output = played(arguments, "wait\nwait\n")
+    arguments = "--side teacher --weeks 3"
+    output = played(arguments, "wait\ntest\ntest\n")
     (game, ending) = output.cut_text("To play this term again, use --seed ")
     seed = ending?.trim_suffix(".\n").to_int() else panic("the last line has the seed")
     expect seed > 1_000_000_000_000 and not game.contains("{seed}")
-    expect played("{arguments} --seed {seed}", "wait\nwait\n") == output
+    expect played("{arguments} --seed {seed}", "wait\ntest\ntest\n") == output
   })
 }
 
