@@ -51,7 +51,6 @@ pub proof fn Mix.mean_keeps_order(self, lows: [Ratio], highs: [Ratio]) {
     last = lows.size - 1
     chance = Ratio { top: @weights.get(last) else 0, bottom: @total }
     @mean_keeps_order(lows[..last], highs[..last])
-    ratio.times_keeps_order(chance, lows[last], highs[last])
     ratio.plus_keeps_order(
       @mean(lows[..last]),
       @mean(highs[..last]),
@@ -78,21 +77,14 @@ pub fn Mix.average(self, values: [Fraction]) -> Fraction {
     spec chance = Ratio { top: @weights[choice], bottom: @total }
     share = @chance(choice).times(value)
     proof ratio.times_keeps_equality(@chance(choice).value(), chance, value.value())
-    proof ratio.equality_is_transitive(
-      share.value(),
-      @chance(choice).value().times(value.value()),
-      chance.times(value.value()),
-    )
     proof ratio.plus_keeps_equality(
       mean.value(),
       @mean(exact[..choice]),
       share.value(),
       chance.times(value.value()),
     )
-    spec sum = mean.value().plus(share.value())
     mean = mean.plus(share)
     prove @mean(exact[..choice + 1]) == @mean(exact[..choice]).plus(chance.times(value.value()))
-    proof ratio.equality_is_transitive(mean.value(), sum, @mean(exact[..choice + 1]))
   }
 
   mean

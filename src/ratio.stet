@@ -31,11 +31,6 @@ pub proof fn order_is_transitive(a: Ratio, b: Ratio, c: Ratio) {
   claim a.is_at_most(c)
 }
 
-pub proof fn equality_is_transitive(a: Ratio, b: Ratio, c: Ratio) {
-  require a.equals(b), b.equals(c)
-  claim a.equals(c)
-}
-
 pub proof fn plus_keeps_order(a: Ratio, b: Ratio, c: Ratio, d: Ratio) {
   require a.is_at_most(b), c.is_at_most(d)
   claim a.plus(c).is_at_most(b.plus(d))
@@ -44,11 +39,6 @@ pub proof fn plus_keeps_order(a: Ratio, b: Ratio, c: Ratio, d: Ratio) {
 pub proof fn plus_keeps_equality(a: Ratio, b: Ratio, c: Ratio, d: Ratio) {
   require a.equals(b), c.equals(d)
   claim a.plus(c).equals(b.plus(d))
-}
-
-pub proof fn times_keeps_order(factor: Ratio, a: Ratio, b: Ratio) {
-  require factor.top >= 0, a.is_at_most(b)
-  claim factor.times(a).is_at_most(factor.times(b))
 }
 
 pub proof fn times_keeps_equality(a: Ratio, b: Ratio, factor: Ratio) {
