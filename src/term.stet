@@ -84,6 +84,15 @@ fn play_week(plan: Plan, side: Side, edit dice: Rng) -> Week uses Stdin, Console
     play_day.calls.map(call => call.result) == result.turns.map(turn => some(turn))
   }
 
+  // Each is played as the day that it really is, with the accusation only if it's unspent.
+  claim before play_day(used, mover, today, _) {
+    earlier = play_day.calls
+    identical(used, plan)
+      and mover == side
+      and Int(today.day) == earlier.size
+      and today.has_accusation == earlier.all(call => call.result?.class != Move.accuse)
+  }
+
   // It has the dice, so it prints nothing of its own.
   claim never uses Console except [play_day]
 
@@ -106,10 +115,12 @@ spec fn week_points(timetable: Timetable, finished: Week?, side: Side) -> Int {
 }
 
 pub fn play(plan: Plan, side: Side, seed: Int, weeks: Int) {
+  claim before play_week(used, mover, _) { identical(used, plan) and mover == side }
+
   // The standings and the verdict count each finished week once, and nothing else.
   claim before screens.standing(_, score, count) { is_term_so_far(plan.timetable, score, count) }
-  claim before screens.verdict(_, judged, score, count) {
-    judged == side and is_term_so_far(plan.timetable, score, count)
+  claim before screens.verdict(used, judged, score, count) {
+    identical(used, plan) and judged == side and is_term_so_far(plan.timetable, score, count)
   }
 
   var score = Score {}, habits = Habits(side), finished = 0
