@@ -27,22 +27,39 @@ Type a move or its first letter, or `odds` (today's payoff table and its solutio
 A good grade takes being hard to read.
 
 ## How sure it is
+The proofs are about calls that return, so they don't rule out a crash.
+
 **Proved**
 - A week that counts has exactly one exam, on Friday at the latest, and at most one accusation.
-- An exam scores nothing for the teacher on Friday, or if the class crammed or accused. Any other
-  exam scores its subject's worth.
+- Every turn scores what the table above says, so an expected exam scores nothing for the teacher.
+  The totals behind the standings and the verdict count each day of each finished week once.
+- The verdict is a win, a draw or a loss by the rule above, for the side that you played.
+- Adding, subtracting, multiplying, dividing and comparing fractions give the exact answers.
 - The chances in a mix are exact fractions, never negative, that add up to one. A draw takes one
   ticket from the random generator, and each choice holds exactly its share of the tickets.
-- Each day, the computer draws once, before your move is read, and the day's turn has the move that
-  it drew. Both sides' moves are ones that the day allows.
+- Each day, the computer draws once, before your move is read, from the solved mix for that day and
+  its own side. The day's turn has the move that it drew and yours, and both are allowed that day.
+- From the start of a day until you've moved, all that's printed comes from code that's given
+  neither the computer's choice nor its dice.
+- Against the solved mixes, on either side, no choice of a reply for each situation beats par over
+  an average week. This rests on the check below.
+- Given the mixes that stand for your habits, the report card's replies reach the average lead that
+  it works out, and no other replies do better. Counting your habits is only tested.
+
+The last two speak of a rival whose reply depends on the day and on whether the accusation is spent.
+One that also tosses coins or remembers more is in effect choosing among those, but that step isn't
+proved. src/best_play.stet defines the average, and src/ratio.stet the arithmetic.
 
 **Checked each time that a table is solved**
-- Neither side can do better than the table's value against the other's mix.
-  slow/every_timetable.stet shows that this check passes for all 215,040 timetables.
+- Neither side can do better than the table's value against the other's mix. It's proved that the
+  check means that, but not that the solver's search always passes it. slow/every_timetable.stet
+  shows that it does for all 215,040 timetables.
 
 **Only tested**
-- The other scores, their totals, the arithmetic on fractions, and all that's printed.
-- That the computer draws from the mix that it shows you.
-- That the days' tables fit together, so that no way of playing beats par on average. The report
-  card's rival is tested the same way: against a model that tries every fixed way to play a week.
-- The grades.
+- The words and numbers that are printed, apart from which verdict it is. The chances that are shown
+  after a turn are proved to be asked for with the computer's day and side, and their text is tested
+  against the moves that it makes in terms of 20,000 weeks.
+- That nothing printed outside a day, such as the seed, gives a choice away.
+- The key's chances for the exam's day, against a model that plays the week forward.
+- That fractions are in lowest terms, and which way a half is rounded.
+- Reading your answers, each habit's cost, the biggest tell and the grades.
