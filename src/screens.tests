@@ -37,3 +37,7 @@ test "the odds show a table with the accusation in it" {
         With best play today too, it's 5.79.
       """)
 }
+
+test "chances of 5/8 and 3/8 are shown as percents that add up to 100" {
+  expect answer_key(Plan(Timetable.from_seed(0))).contains("rest 62%, accuse 38%")
+}
