@@ -27,3 +27,23 @@ test "a fraction can outgrow an Int and come back" {
   huge = Fraction(Int.max_value())
   expect tiny.times(tiny).times(tiny).times(huge).times(huge) == tiny
 }
+
+// The digits of a printed number, with no point or percent sign.
+fn digits(text: Str) -> Int {
+  if text == "<1%" { return 0 }
+  if text == ">99%" { return 100 }
+  text.replace(".", "").trim_suffix("%").to_int() else panic("it's a number")
+}
+
+test "two parts of a whole still add up to it as they're printed" {
+  for bottom in 1..=200 {
+    for top in 0..=bottom {
+      part = Fraction(top, bottom)
+      expect digits(part.percent()) + digits(Fraction(1).minus(part).percent()) == 100
+
+      // Such as par, and the margin by which a lead of 7 beats it.
+      par = Fraction(5).plus(part)
+      expect digits(par.decimal()) + digits(Fraction(7).minus(par).decimal()) == 700
+    }
+  }
+}
