@@ -27,6 +27,8 @@
 - `quit`, or the end of the input, drops the unfinished week, reports on the others and exits with
   0. Input that can't be read exits with 1, and a wrong option with 2.
 - A lead that's exactly on par is a draw.
+- Each percent and decimal is rounded on its own, with halves going to the even digit. So a pair of
+  chances always shows as 100%, but the five for the exam's day may be a point or two off it.
 - A habit is how often you made each move on a weekday, before or after the accusation was spent.
   Patterns from one week to the next, such as taking the days in rotation, aren't looked for.
 - Where a situation never came up, the report card assumes that you'd have played the best mix.

@@ -83,12 +83,13 @@ pub fn Fraction.exceeds(self, other: Fraction) -> Bool {
   @numerator.mul(other.denominator).compare(other.numerator.mul(@denominator)) > 0
 }
 
-// Returns the nearest whole number. Halves go away from zero.
+// Returns the nearest whole number. Halves go to the even one, so that 62.5% and 37.5% still add up
+// to 100% once they're rounded.
 pub fn Fraction.rounded(self) -> Int {
   claim Ratio { top: 2 * result - 1, bottom: 2 }.is_at_most(@value())
   claim @value().is_at_most(Ratio { top: 2 * result + 1, bottom: 2 })
 
-  nearest = @numerator.div_rounded(@denominator, :half_up) else panic("a denominator isn't zero")
+  nearest = @numerator.div_rounded(@denominator, :half_even) else panic("a denominator isn't zero")
   nearest.to_int() else panic("the game's numbers fit in an Int")
 }
 

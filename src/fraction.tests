@@ -2,7 +2,7 @@ expect Fraction(6, 21).exact() == "2/7"
 expect Fraction(-6, 2).exact() == "-3"
 expect Fraction(0, 9).exact() == "0"
 expect Fraction(2, 7).decimal() == "0.29"
-expect Fraction(-1, 8).decimal() == "-0.13"
+expect Fraction(-1, 8).decimal() == "-0.12" and Fraction(-3, 8).decimal() == "-0.38"
 expect Fraction(-1, 1000).decimal() == "0.00"
 expect Fraction(12).decimal() == "12.00"
 expect Fraction(2, 7).percent() == "29%"
