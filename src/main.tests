@@ -313,3 +313,10 @@ test "the chances that are printed add up to exactly one" (seed: Int) with scena
     }
   })
 }
+
+test "a win by a hair isn't called a win by nothing" with scenarios {
+  with_game(() => {
+    expect played("--side teacher --weeks 1 --seed 2328", "test\n")
+      .contains("You win! You beat par by <0.01.")
+  })
+}
