@@ -47,3 +47,9 @@ test "two parts of a whole still add up to it as they're printed" {
     }
   }
 }
+
+test "only nothing is printed as nothing" (top: i8, bottom: Denominator) {
+  amount = Fraction(top, bottom)
+  expect (amount.decimal() is "0.00" | "-0.00") == (top == 0)
+  expect (Fraction(Int(top).abs(), bottom).percent() == "0%") == (top == 0)
+}
