@@ -29,6 +29,7 @@
 - A lead that's exactly on par is a draw.
 - Each percent and decimal is rounded on its own, with halves going to the even digit. So a pair of
   chances always shows as 100%, but the five for the exam's day may be a point or two off it.
+- Only zero is shown as 0.00 or 0%. What's too small to show is "<0.01" or "<1%".
 - A habit is how often you made each move on a weekday, before or after the accusation was spent.
   Patterns from one week to the next, such as taking the days in rotation, aren't looked for.
 - Where a situation never came up, the report card assumes that you'd have played the best mix.

@@ -98,9 +98,13 @@ pub fn Fraction.exact(self) -> Text {
   if @denominator == Integer.from_int(1) { "{@numerator}" } else { "{@numerator}/{@denominator}" }
 }
 
-// Such as "0.29".
+// Such as "0.29". Only zero is "0.00".
 pub fn Fraction.decimal(self) -> Text {
   hundredths = @times(Fraction(100)).rounded()
+  if hundredths == 0 and self != Fraction(0) {
+    return if @exceeds(Fraction(0)) { "<0.01" } else { ">-0.01" }
+  }
+
   sign = if hundredths < 0 { "-" } else { "" }
   "{sign}{hundredths.abs() / 100}.{(hundredths.abs() % 100).zero_pad(2)}"
 }

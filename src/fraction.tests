@@ -3,7 +3,7 @@ expect Fraction(-6, 2).exact() == "-3"
 expect Fraction(0, 9).exact() == "0"
 expect Fraction(2, 7).decimal() == "0.29"
 expect Fraction(-1, 8).decimal() == "-0.12" and Fraction(-3, 8).decimal() == "-0.38"
-expect Fraction(-1, 1000).decimal() == "0.00"
+expect Fraction(1, 1000).decimal() == "<0.01" and Fraction(-1, 1000).decimal() == ">-0.01"
 expect Fraction(12).decimal() == "12.00"
 expect Fraction(2, 7).percent() == "29%"
 expect Fraction(0).percent() == "0%" and Fraction(1, 999).percent() == "<1%"
