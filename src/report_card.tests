@@ -1,16 +1,20 @@
-import ./rules { Turn, Week }
+import ./rules { Side, Turn, Week }
 import ./timetable { Timetable }
 
-// On Monday, the teacher's best mix is to test 25% of the time.
-fn teacher_card(weeks: [List<(Move, Move)>]) -> Text {
-  var habits = Habits(:teacher)
+fn habits_of(side: Side, weeks: [List<(Move, Move)>]) -> Habits {
+  var habits = Habits(side)
   for turns in weeks {
     var week = Week.new()
     for (teacher, class) in turns { week.play(Turn { teacher, class }) }
     habits.record(week)
   }
 
-  text(Plan(Timetable.from_seed(7)), habits, weeks.size)
+  habits
+}
+
+// On Monday, the teacher's best mix is to test 25% of the time.
+fn teacher_card(weeks: [List<(Move, Move)>]) -> Text {
+  text(Plan(Timetable.from_seed(7)), habits_of(:teacher, weeks), weeks.size)
 }
 
 test "three sightings are enough for a tell" {
@@ -27,6 +31,15 @@ test "the tell is the move that was overdone, even if another was made more ofte
     [(:wait, :rest), (:test, :rest)],
     [(:wait, :accuse), (:test, :rest)],
   ]).contains("on Monday you chose to test 2 times in 5.\nThe best mix does that 25% of the time.")
+}
+
+test "the tell is the move that the rival feeds on, and not the one that holds it back" {
+  // The best mix is to cram 46% of the time and otherwise rest, so a rival would test. Accusing is
+  // overdone by more than resting is, but it's what catches that test.
+  habits =
+    habits_of(:class, [[(:test, :rest)], [(:test, :rest)], [(:test, :rest)], [(:test, :accuse)]])
+  expect text(Plan(Timetable.from_seed(972)), habits, 4)
+    .contains("Your biggest tell: on Monday you chose to rest 3 times in 4.")
 }
 
 test "habits that give nothing away are said to, and a tie with a classmate counts for me" {
