@@ -98,6 +98,12 @@ pub fn highest_lead(timetable: Timetable, class: Strategy) -> Fraction {
   leads.first_where(one => not leads.any(other => other.exceeds(one))) else panic("one is highest")
 }
 
+// The teachers who get that lead, and leave nothing to chance.
+pub fn best_teachers(timetable: Timetable, class: Strategy) -> List<Strategy> {
+  highest = highest_lead(timetable, class)
+  fixed_strategies(_ => 2).filter(teacher => average_lead(timetable, teacher, class) == highest)
+}
+
 // The lowest average lead that any class can hold this teacher to.
 pub fn lowest_lead(timetable: Timetable, teacher: Strategy) -> Fraction {
   classes = fixed_strategies(can_accuse => if can_accuse { 3 } else { 2 })

@@ -1,5 +1,6 @@
+import ./model
 import ./rules { Side, Turn, Week }
-import ./timetable { Timetable }
+import ./timetable { Day, Timetable }
 
 fn habits_of(side: Side, weeks: [List<(Move, Move)>]) -> Habits {
   var habits = Habits(side)
@@ -40,6 +41,54 @@ test "the tell is the move that the rival feeds on, and not the one that holds i
     habits_of(:class, [[(:test, :rest)], [(:test, :rest)], [(:test, :rest)], [(:test, :accuse)]])
   expect text(Plan(Timetable.from_seed(972)), habits, 4)
     .contains("Your biggest tell: on Monday you chose to rest 3 times in 4.")
+}
+
+type Sightings = Int where 0 <= it <= 9
+
+// The habits of a class that rested until `day`, and then made each move that many times.
+fn class_habits(day: Day, counts: [Sightings; 3]) -> Habits {
+  rested = List.filled(Int(day), (Move.wait, Move.rest))
+  var weeks = List<List<(Move, Move)>>()
+  for at, move in [Move.cram, Move.rest, Move.accuse] {
+    weeks.append(List.filled(counts[at], rested + [(Move.test, move)]))
+  }
+
+  habits_of(:class, weeks)
+}
+
+test "no move is better to cut down on than the tell's" (
+  timetable: Timetable,
+  counts: [Sightings; 3],
+) {
+  plan = Plan(timetable)
+  today = Situation { day: each(Day.all[..4]), has_accusation: true }
+  habits = class_habits(today.day, counts)
+  if habits.cost_of(plan, today) == Fraction(0) { return }
+
+  habit = habits.seen(today) else panic("it has a cost")
+  best = plan.mix(today, :class)
+  excess = List.filled_by(3, at => habit.chance(at).minus(best.chance(at)))
+  overdone = [0, 1, 2].filter(at => excess[at].exceeds(Fraction(0)))
+  named = today.moves(:class)
+      .find_where(move => tell(plan, habits, today).contains("chose to {move.name}"))
+    else panic("a tell names a move")
+  expect overdone.has(named)
+  [one, other] = overdone else return
+
+  // Giving the named move's excess to the third move takes more from a best rival than giving the
+  // other's would, or as much.
+  var class = plan.strategy(:class)
+  class[today] = habit
+  expect model.best_teachers(timetable, class).any(teacher => {
+    leads = List.filled_by(3, at => {
+      var stubborn = copy class
+      stubborn[today] = Mix.only(at, 3)
+      model.average_lead(timetable, teacher, stubborn)
+    })
+
+    saved = List.filled_by(3, at => excess[at].times(leads[at].minus(leads[3 - one - other])))
+    not saved[one + other - named].exceeds(saved[named])
+  })
 }
 
 test "habits that give nothing away are said to, and a tie with a classmate counts for me" {
