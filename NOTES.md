@@ -33,6 +33,7 @@
 - A habit is how often you made each move on a weekday, before or after the accusation was spent.
   Patterns from one week to the next, such as taking the days in rotation, aren't looked for.
 - Where a situation never came up, the report card assumes that you'd have played the best mix.
-- The "biggest tell" is the costliest habit among those that came up at least three times.
+- The "biggest tell" is the costliest habit among those that came up at least three times. It
+  names a move that you overdid there, and of two such, the one that gave the rival more.
 - The grade compares you with 100 computers that play the best mix for as many weeks. It's an A if
   you're at least as hard to read as 50 of them, a B for 25, a C for 10, a D for 1, and else an F.

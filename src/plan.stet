@@ -113,6 +113,11 @@ pub fn Plan.payoffs(self, situation: Situation) -> Payoffs {
   payoff_table(@timetable, situation, @outlook)
 }
 
+// The lead that a turn gains from today on, with best play after today.
+pub fn Plan.lead_of(self, today: Situation, turn: Turn) -> Fraction {
+  lead_from(@timetable, today, turn, @outlook)
+}
+
 fn Plan.solution(self, situation: Situation) -> read Solution {
   @solutions.get(situation) else panic("every situation that a week reaches is solved")
 }

@@ -55,16 +55,10 @@ fn costliest_situation(plan: Plan, habits: Habits) -> Situation? {
   worst
 }
 
-// Names the move that the player overdid the most in this situation.
 fn tell(plan: Plan, habits: Habits, today: Situation) -> Text {
   habit = habits.seen(today) else panic("only a habit that was seen costs anything")
   best = plan.mix(today, habits.side)
-  excess = List.filled_by(habit.weights.size, at => habit.chance(at).minus(best.chance(at)))
-  var worst = 0
-  for at, amount in excess {
-    if amount.exceeds(excess[worst]) { worst = at }
-  }
-
+  worst = habits.culprit(plan, today)
   move = today.moves(habits.side)[worst]
   times = "{habit.weights[worst].with_noun("time", "times")} in {habit.total.with_commas()}"
   """
