@@ -43,6 +43,18 @@ test "the tell is the move that the rival feeds on, and not the one that holds i
     .contains("Your biggest tell: on Monday you chose to rest 3 times in 4.")
 }
 
+test "playing as the best mix does, as far as the card can show, isn't a tell" {
+  // The best mix tests on Monday a little less than 1 time in 4, and is shown as 25%.
+  habits = habits_of(:teacher, [
+    [(:test, :rest)],
+    [(:wait, :rest), (:test, :rest)],
+    [(:wait, :rest), (:test, :rest)],
+    [(:wait, :accuse), (:test, :rest)],
+  ])
+  card = text(Plan(Timetable.from_seed(1039)), habits, 4)
+  expect card.contains("test 1, wait 3  test 25%, wait 75%") and not card.contains("biggest tell")
+}
+
 type Sightings = Int where 0 <= it <= 9
 
 // The habits of a class that rested until `day`, and then made each move that many times.
