@@ -55,10 +55,8 @@ test "playing as the best mix does, as far as the card can show, isn't a tell" {
   expect card.contains("test 1, wait 3  test 25%, wait 75%") and not card.contains("biggest tell")
 }
 
-type Sightings = Int where 0 <= it <= 9
-
 // The habits of a class that rested until `day`, and then made each move that many times.
-fn class_habits(day: Day, counts: [Sightings; 3]) -> Habits {
+fn class_habits(day: Day, counts: [Size]) -> Habits {
   rested = List.filled(Int(day), (Move.wait, Move.rest))
   var weeks = List<List<(Move, Move)>>()
   for at, move in [Move.cram, Move.rest, Move.accuse] {
@@ -67,6 +65,8 @@ fn class_habits(day: Day, counts: [Sightings; 3]) -> Habits {
 
   habits_of(:class, weeks)
 }
+
+type Sightings = Size where it <= 9
 
 test "no move is better to cut down on than the tell's" (
   timetable: Timetable,
@@ -101,6 +101,20 @@ test "no move is better to cut down on than the tell's" (
     saved = List.filled_by(3, at => excess[at].times(leads[at].minus(leads[3 - one - other])))
     not saved[one + other - named].exceeds(saved[named])
   })
+}
+
+type Mondays = Int where 4 <= it <= 200
+
+test "a tell is a difference that the player can see" (timetable: Timetable, mondays: Mondays) {
+  plan = Plan(timetable)
+  best = plan.mix(rules.week_start, :class)
+  counts = List.filled_by(3, at => Size(best.chance(at).times(Fraction(mondays)).rounded()))
+  habits = class_habits(:monday, counts)
+  habit = habits.seen(rules.week_start) else panic("Monday came up")
+  if costliest_situation(plan, habits) is some(today) {
+    at = habits.culprit(plan, today)
+    expect habit.chance(at).percent() != best.chance(at).percent()
+  }
 }
 
 test "habits that give nothing away are said to, and a tie with a classmate counts for me" {
