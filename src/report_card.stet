@@ -39,14 +39,21 @@ fn habit_table(plan: Plan, habits: Habits, exploit: Exploit) -> Text {
   screens.columns(rows, [:left, :left, :left, :right])
 }
 
-// Returns none if no habit that was seen often enough costs anything on its own.
+// The card shows whole percents, so a move that's overdone by less than one looks like best play.
+fn is_visibly_overdone(plan: Plan, habits: Habits, today: Situation, habit: Mix) -> Bool {
+  at = habits.culprit(plan, today)
+  excess = habit.chance(at).minus(plan.mix(today, habits.side).chance(at))
+  not Fraction(1, 100).exceeds(excess)
+}
+
+// Returns none if no habit was seen often enough, costs something and differs enough to show.
 fn costliest_situation(plan: Plan, habits: Habits) -> Situation? {
   var worst: Situation? = none, highest = Fraction(0)
   for today in days_with_choices {
     habit = habits.seen(today) else continue
     if habit.total < min_sightings_for_tell { continue }
     cost = habits.cost_of(plan, today)
-    if cost.exceeds(highest) {
+    if cost.exceeds(highest) and is_visibly_overdone(plan, habits, today, habit) {
       worst = today
       highest = cost
     }

@@ -103,6 +103,13 @@ test "no move is better to cut down on than the tell's" (
   })
 }
 
+test "a point more than the best mix is enough for a tell" {
+  // The best mix rests on Monday 72% of the time.
+  plan = Plan(Timetable.from_seed(7))
+  expect costliest_situation(plan, class_habits(:monday, [0, 74, 26])) == rules.week_start
+  expect costliest_situation(plan, class_habits(:monday, [0, 72, 28])) is none
+}
+
 type Mondays = Int where 4 <= it <= 200
 
 test "a tell is a difference that the player can see" (timetable: Timetable, mondays: Mondays) {
