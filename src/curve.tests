@@ -27,6 +27,23 @@ test "making one move all term earns a poor grade, and an F in a long term" {
   expect Grade.for_rank(rank(plan, stubborn(plan, move, 40), 40)) == :f
 }
 
+test "the classmates play my side, for as many weeks as I did" {
+  plan = Plan(Timetable.from_seed(3))
+  side = each(Side.all)
+  weeks = each(1, 5)
+  var dice = random.new(0), terms = List.filled(100, Habits(side))
+  for edit habits in terms {
+    for _ in 0..weeks { habits.record(perfect_week(plan, edit dice)) }
+  }
+
+  // So a player who repeats a classmate's term takes that classmate's place.
+  all_demerits = terms.map(habits => demerits(plan, habits, weeks))
+  for at in 0..5 {
+    expect rank(plan, terms[at], weeks)
+      == all_demerits.count(other => not all_demerits[at].exceeds(other))
+  }
+}
+
 test "perfect play gets an A about half of the time" {
   plan = Plan(Timetable.from_seed(3))
   side = each(Side.all)

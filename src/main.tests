@@ -190,6 +190,17 @@ test "a fresh seed is too large to search for, and is only shown at the end" wit
   })
 }
 
+test "every digit of a fresh seed varies, so that none can be guessed" with scenarios {
+  with_game(() => {
+    seeds = List.filled_by(20, _ => {
+      Text(played("--key", "").cut_text("use --seed ").1 else panic("the last line has the seed"))
+    })
+
+    expect seeds.all(seed => seed.trim_suffix(".\n").size == 15)
+    for at in 0..15 { expect Set.of(seeds.map(seed => seed[at])).size > 2 }
+  })
+}
+
 test "each question is shown before its answer is awaited" with scenarios {
   with_game(() => {
     game = start_command("--side teacher --weeks 1 --seed 3", has_terminal: true)

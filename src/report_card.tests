@@ -34,6 +34,17 @@ test "the tell is the move that was overdone, even if another was made more ofte
   ]).contains("on Monday you chose to test 2 times in 5.\nThe best mix does that 25% of the time.")
 }
 
+test "habits after the accusation have their own row, cost and tell" {
+  week: List<(Move, Move)> = [(:wait, :rest), (:wait, :accuse), (:wait, :rest), (:test, :rest)]
+  card = teacher_card([week, week, week])
+  expect card.contains("Wednesday*  wait 3     test 14%, wait 86%  0.85  rest")
+  expect card.contains("Thursday*   test 3     test 30%, wait 70%  1.08  cram")
+
+  thursday = Situation { day: :thursday, has_accusation: false }
+  expect tell(Plan(Timetable.from_seed(7)), habits_of(:teacher, [week, week, week]), thursday)
+    .contains("on Thursday* you chose to test 3 times in 3.\nThe best mix does that 30% of")
+}
+
 test "the tell is the move that the rival feeds on, and not the one that holds it back" {
   // The best mix is to cram 46% of the time and otherwise rest, so a rival would test. Accusing is
   // overdone by more than resting is, but it's what catches that test.

@@ -18,6 +18,14 @@ test sample_verdict {
   :class, 172_600, 5, 29_792   => "It's a draw: you finished exactly on par."
 }
 
+test "the rules show the table that's scored" {
+  expect rules_text.contains("""
+            rest               cram              accuse (once a week)
+      test  teacher +surprise  no points         class +5
+      wait  no points          teacher +fatigue  teacher +5
+    """)
+}
+
 test "the key prints each day's chance of the exam beside that day" (timetable: Timetable) {
   plan = Plan(timetable)
   [mon, tue, wed, thu, fri] = List.filled_by(5, day => {
