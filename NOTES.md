@@ -5,6 +5,10 @@
   accused the teacher that day, or if it falls on Friday.
 - **What does the accusation do?** Here it's a bet of 5 points that the exam is today, and the class
   has one for each week. It can't be made on Friday, when everybody knows.
+- **Should quitting in the middle of a week wipe out that week's points?** Here it does, and that's
+  a way to beat par. A class that accuses on the first Monday and then quits either wins or gets no
+  verdict, and averages about 2.7 better than par. The alternative is to count the dropped week's
+  points, with its remaining days at the key's "lead to come".
 
 ## Rules that must always hold
 1. Exactly one exam happens each week, on Friday at the latest.
@@ -13,7 +17,8 @@
 4. The computer's chances are exact fractions that add up to one, and it draws by those chances.
 5. The computer draws its choice before it reads mine, and sticks to it. Nothing that I'm shown
    before I move gives that choice away.
-6. The computer plays the best mix: no way of playing beats par against it on average.
+6. The computer plays the best mix: no way of playing beats par against it on average, so long as
+   each week that's begun is played to its end.
 7. What the report card says a rival could have scored against my habits is exactly the most that
    one could.
 
@@ -38,3 +43,5 @@
   is passed over if that move is less than one percentage point above its best chance.
 - The grade compares you with 100 computers that play the best mix for as many weeks. It's an A if
   you're at least as hard to read as 50 of them, a B for 25, a C for 10, a D for 1, and else an F.
+  That's measured by what habits cost and not by how regular they are, so a class that always rests
+  can get an A in a short term where resting was mostly right.

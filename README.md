@@ -23,8 +23,8 @@ the teacher's average lead when both sides play their best. The teacher wins by 
 above par, and the class by holding the lead below it.
 
 Type a move or its first letter, or `odds` (today's payoff table and its solution), `key`, `help` or
-`quit`. Knowing the computer's chances won't help you beat it on average, so a win takes some luck.
-A good grade takes being hard to read.
+`quit`. If you play each week out, knowing the computer's chances won't help you beat it on average,
+so a win takes some luck. A good grade takes being hard to read.
 
 ## How sure it is
 The proofs are about calls that return, so they don't rule out a crash.
@@ -42,13 +42,14 @@ The proofs are about calls that return, so they don't rule out a crash.
 - From the start of a day until you've moved, all that's printed comes from code that's given
   neither the computer's choice nor its dice.
 - Against the solved mixes, on either side, no choice of a reply for each situation beats par over
-  an average week. This rests on the check below.
+  an average week that's played to its end. This rests on the check below.
 - Given the mixes that stand for your habits, the report card's replies reach the average lead that
   it works out, and no other replies do better. Counting your habits is only tested.
 
 The last two speak of a rival whose reply depends on the day and on whether the accusation is spent.
 One that also tosses coins or remembers more is in effect choosing among those, but that step isn't
-proved. src/best_play.stet defines the average, and src/ratio.stet the arithmetic.
+proved. Nor do they cover a player who quits a week that's going badly, who can beat par (NOTES.md).
+src/best_play.stet defines the average, and src/ratio.stet the arithmetic.
 
 **Checked each time that a table is solved**
 - Neither side can do better than the table's value against the other's mix. It's proved that the
@@ -60,6 +61,7 @@ proved. src/best_play.stet defines the average, and src/ratio.stet the arithmeti
   after a turn are proved to be asked for with the computer's day and side, and their text is tested
   against the moves that it makes in terms of 20,000 weeks.
 - That nothing printed outside a day, such as the seed, gives a choice away.
+- That the dice move on after each draw, so that one day's choice doesn't give away the next.
 - The key's chances for the exam's day, against a model that plays the week forward.
 - That fractions are in lowest terms, and which way a half is rounded.
 - Reading your answers, each habit's cost, the biggest tell and the grades.

@@ -115,7 +115,7 @@ pub fn outcome(timetable: Timetable, day: Day, turn: Turn) -> Text {
   "  {story(day, turn.teacher, turn.class)} {points}."
 }
 
-// Such as "The teacher's chances were: test 3/10 (30%), wait 7/10 (70%)."
+// Such as "The teacher's chances: test 3/10 (30%), wait 7/10 (70%)."
 pub fn chances(plan: Plan, today: Situation, side: Side) -> Text {
   mix = plan.mix(today, side)
   var parts = List<Text>()
