@@ -114,7 +114,14 @@ test "no move is better to cut down on than the tell's" (
   })
 }
 
-test "a point more than the best mix is enough for a tell" {
+test "exactly a point over the best mix isn't a tell, since 37.5% and 38.5% are both shown as 38%" {
+  today = Situation { day: :thursday, has_accusation: true }
+  habits = class_habits(:thursday, [0, 123, 77])
+  habit = habits.seen(today) else panic("Thursday came up")
+  expect not is_visibly_overdone(Plan(Timetable.from_seed(0)), habits, today, habit)
+}
+
+test "two points over the best mix are enough for a tell" {
   // The best mix rests on Monday 72% of the time.
   plan = Plan(Timetable.from_seed(7))
   expect costliest_situation(plan, class_habits(:monday, [0, 74, 26])) == rules.week_start
