@@ -40,7 +40,7 @@
 - Where a situation never came up, the report card assumes that you'd have played the best mix.
 - The "biggest tell" is the costliest habit among those that came up at least three times. It
   names a move that you overdid there, and of two such, the one that gave the rival more. A habit
-  is passed over if that move is less than one percentage point above its best chance.
+  is passed over if that move is at most one percentage point above its best chance.
 - The grade compares you with 100 computers that play the best mix for as many weeks. It's an A if
   you're at least as hard to read as 50 of them, a B for 25, a C for 10, a D for 1, and else an F.
   That's measured by what habits cost and not by how regular they are, so a class that always rests

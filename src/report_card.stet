@@ -39,11 +39,11 @@ fn habit_table(plan: Plan, habits: Habits, exploit: Exploit) -> Text {
   screens.columns(rows, [:left, :left, :left, :right])
 }
 
-// The card shows whole percents, so a move that's overdone by less than one looks like best play.
+// The card shows whole percents, so a move that's overdone by one or less can look like best play.
 fn is_visibly_overdone(plan: Plan, habits: Habits, today: Situation, habit: Mix) -> Bool {
   at = habits.culprit(plan, today)
   excess = habit.chance(at).minus(plan.mix(today, habits.side).chance(at))
-  not Fraction(1, 100).exceeds(excess)
+  excess.exceeds(Fraction(1, 100))
 }
 
 // Returns none if no habit was seen often enough, costs something and differs enough to show.
