@@ -331,3 +331,35 @@ test "a win by a hair isn't called a win by nothing" with scenarios {
       .contains("You win! You beat par by <0.01.")
   })
 }
+
+test "quitting after a bad Monday doesn't throw the week away" with scenarios {
+  with_game(() => {
+    expect played("--side class --weeks 8 --seed 7", "accuse\nquit\n").ends_with("""
+      --- Week 1 of 8 ---
+      Monday: Latin (surprise 10, fatigue 5). The teacher has sealed its choice.
+        Do you cram, rest or accuse?
+        "It's today!" cries the class, but the teacher waits. The accusation is spent. Teacher +5.
+        The teacher's chances: test 2137/8512 (25%), wait 6375/8512 (75%).
+      Tuesday: History (surprise 8, fatigue 2). The teacher has sealed its choice.
+        Do you cram or rest?
+        You leave, and a stand-in finishes the week.
+        The stand-in chooses to rest.
+        The teacher waits, and the class rests. No points.
+        The teacher's chances: test 1/5 (20%), wait 4/5 (80%).
+      Wednesday: Logic (surprise 12, fatigue 2). The teacher has sealed its choice.
+        The stand-in chooses to cram.
+        The teacher waits. The class crammed for nothing, and is worn out. Teacher +2.
+        The teacher's chances: test 1/7 (14%), wait 6/7 (86%).
+      Thursday: Geography (surprise 7, fatigue 3). The teacher has sealed its choice.
+        The stand-in chooses to cram.
+        The exam comes, but the class crammed and is ready. No points.
+        The teacher's chances: test 3/10 (30%), wait 7/10 (70%).
+      After 1 week: teacher 7, class 0. The lead is 7, and par is 5.79.
+
+      The teacher wins. You missed par by 1.21.
+
+      To play this term again, use --seed 7.
+
+      """)
+  })
+}
