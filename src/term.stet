@@ -79,6 +79,9 @@ fn play_week(plan: Plan, side: Side, edit dice: Rng) -> Week uses Stdin, Console
   // A week that counts has had exactly one exam.
   claim if succeeds { result.turns.count(turn => turn.teacher is :test) == 1 }
 
+  // Once a day of it has been played, only input that can't be read keeps a week from counting.
+  claim if fails player.Quit(_) { play_day never returned _ }
+
   // Its turns are the days that were played, in order.
   claim if succeeds {
     play_day.calls.map(call => call.result) == result.turns.map(turn => some(turn))
@@ -121,6 +124,13 @@ pub fn play(plan: Plan, side: Side, seed: Int, weeks: Int) {
   claim before screens.standing(_, score, count) { is_term_so_far(plan.timetable, score, count) }
   claim before screens.verdict(used, judged, score, count) {
     identical(used, plan) and judged == side and is_term_so_far(plan.timetable, score, count)
+  }
+
+  // Whoever has played a day gets a verdict, and no week is played after it.
+  claim if succeeds {
+    play_day never returned _
+      or (last screens.verdict(_, _, score, count) returned _
+        and is_term_so_far(plan.timetable, score, count))
   }
 
   var score = Score {}, habits = Habits(side), finished = 0

@@ -1,4 +1,6 @@
 import system { FakeStdin, FakeStdout }
+import ./fraction { Fraction }
+import ./timetable { Day }
 
 // Returns all that a day prints, for this input.
 fn day_text(plan: Plan, side: Side, today: Situation, seed: Int, input: Str) -> Text {
@@ -19,4 +21,150 @@ test "on any day, nothing that's printed before my move depends on the dice" {
   // After it, they show each move that has a chance, and nothing more.
   moved = List.filled_by(30, seed => day_text(plan, side, today, seed, "wait\nrest\n"))
   expect Set.of(moved).size == plan.mix(today, side.rival()).weights.count(weight => weight > 0)
+}
+
+// Returns all that a term prints, for this input.
+fn term_text(plan: Plan, side: Side, seed: Int, weeks: Int, input: Str) -> Text {
+  with Stdin = FakeStdin.new(input), Stdout, Console = FakeStdout.new() {
+    play(plan, side, seed, weeks)
+    Stdout.out.utf8_lossy()
+  }
+}
+
+fn typed(moves: [Move]) -> Text { moves.map(move => "{move.name}\n").join("") }
+
+// The lines that tell how a day went.
+fn outcomes(text: Str) -> List<Str> {
+  text.lines().filter(line => line.ends_with("No points.") or line.contains(" +"))
+}
+
+fn shown_turn(outcome: Str) -> Turn {
+  Turn {
+    teacher: if outcome.contains("waits") { :wait } else { :test },
+    class: if outcome.contains("cries") {
+      :accuse
+    } else if outcome.contains("crammed") {
+      :cram
+    } else {
+      :rest
+    },
+  }
+}
+
+// Adds up the points that the days were said to score.
+fn shown_score(text: Str) -> Score {
+  points = ["Teacher +", "Class +"].map(label => {
+    outcomes(text).sum(line => {
+      (line.cut_text(label).1 else "0").trim_suffix(".").to_int() else panic("points are numbers")
+    })
+  })
+
+  Score { teacher: points[0], class: points[1] }
+}
+
+fn verdicts(text: Str) -> List<Str> {
+  text.lines().filter(line => line.contains(" par by ") or line.starts_with("It's a draw"))
+}
+
+type ShortTerm = Int where 1 <= it <= 4
+
+test "whenever I quit, each week that's begun has one exam, and all its points are in the verdict" (
+  seed: Int,
+  side: Side,
+  weeks: ShortTerm,
+  moves: List<Move>,
+  types_quit: Bool,
+) {
+  set_time_limit(120s)
+  plan = Plan(Timetable.from_seed(seed))
+  text = term_text(plan, side, seed, weeks, typed(moves) + if types_quit { "quit\n" } else { "" })
+  begun = text.split_text("--- Week").filter(week => not outcomes(week).is_empty())
+  for week in begun {
+    expect outcomes(week).count(line => shown_turn(line).teacher is :test) == 1
+  }
+
+  expect verdicts(text).join("\n")
+    == if begun.is_empty() {
+      ""
+    } else {
+      screens.verdict(plan, side, shown_score(text), begun.size)
+    }
+}
+
+// The turns of a one-week term, and how much the verdict says that the player beat par by.
+data Ending { turns: List<Turn>, margin: Fraction }
+
+fn ending(plan: Plan, side: Side, seed: Int, input: Str) -> Ending {
+  text = term_text(plan, side, seed, 1, input)
+  turns = outcomes(text).map(line => shown_turn(line))
+  if verdicts(text).is_empty() { return Ending { turns, margin: Fraction(0) } }
+  score = shown_score(text)
+  expect verdicts(text).join("\n") == screens.verdict(plan, side, score, 1)
+  Ending { turns, margin: side.gain(Fraction(score.lead()).minus(plan.par())) }
+}
+
+// Each turn of a week, with the situation that it was played in.
+fn days(turns: [Turn]) -> List<(Situation, Turn)> {
+  List.filled_by(turns.size, at => {
+    has_accusation = not turns[..at].any(turn => turn.class is :accuse)
+    (Situation { day: Day.all[at], has_accusation }, turns[at])
+  })
+}
+
+fn chance_of(plan: Plan, today: Situation, move: Move) -> Fraction {
+  plan.mix(today, move.side).chance(today.moves(move.side).find(move) else panic("it's allowed"))
+}
+
+// The exact average margin of a player who quits after these turns. It plays the real term with
+// seeds that begin that way, until the endings that it has seen have all of the chance.
+fn margin_by_quitting(plan: Plan, side: Side, turns: [Turn]) -> Fraction {
+  computer = side.rival()
+  var seen = Set<List<Turn>>(), covered = Fraction(0), average = Fraction(0)
+  for seed in 0..100_000 {
+    var dice = random.stream(seed, 1)
+    draws = days(turns).map(((today, _)) => plan.draw(today, computer, edit dice))
+    if draws != turns.map(turn => turn.move_of(computer)) { continue }
+
+    end = ending(plan, side, seed, typed(turns.map(turn => turn.move_of(side))) + "quit\n")
+    expect end.turns[..turns.size] == turns
+    if not seen.add(end.turns) { continue }
+    var chance = Fraction(1)
+    for (today, turn) in days(end.turns)[turns.size..] {
+      chance = chance.times(chance_of(plan, today, turn.move_of(computer)))
+    }
+
+    covered = covered.plus(chance)
+    average = average.plus(chance.times(end.margin))
+    if covered == Fraction(1) { return average }
+  }
+
+  panic("so many seeds reach every ending")
+}
+
+// The highest average margin from here on, for a player who remembers the whole week and may quit
+// at any question.
+fn best_margin(plan: Plan, side: Side, week: Week) -> Fraction {
+  var best = margin_by_quitting(plan, side, week.turns)
+  today = week.today else return best
+  if today.day is :friday { return best }
+  for move in today.moves(side) {
+    var average = Fraction(0)
+    for reply in today.moves(side.rival()) {
+      chance = chance_of(plan, today, reply)
+      if chance == Fraction(0) { continue }
+      var longer = copy week
+      longer.play(Turn.of(move, reply))
+      average = average.plus(chance.times(best_margin(plan, side, longer)))
+    }
+
+    if average.exceeds(best) { best = average }
+  }
+
+  best
+}
+
+test "no way of playing a week beats par on average, whenever the player quits" {
+  set_time_limit(120s)
+  plan = Plan(Timetable.from_seed(each(3, 7, 21, 50)))
+  expect best_margin(plan, each(Side.all), Week.new()).decimal() == "0.00"
 }
