@@ -119,19 +119,22 @@ test "any start of a word will do, in any case" with scenarios {
 test "a term that ends early has the verdict and the report card of a shorter one" with scenarios {
   with_game(() => {
     moves = "w\nw\nt\nt\nw\nt\n"
-    (_, early) =
-      played("--side teacher --weeks 30 --seed 7", moves + "w\n").cut_text("doesn't count.\n")
-    ending = early else panic("the fourth week is dropped")
+    (_, early) = played("--side teacher --weeks 30 --seed 7", moves).cut_text("doesn't count.\n")
+    ending = early else panic("the fourth week never begins")
     expect ending.contains("Grade: ")
     expect played("--side teacher --weeks 3 --seed 7", moves).ends_with(ending)
   })
 }
 
-test "quitting, or the input's end, keeps only the finished weeks" with scenarios {
+test "quitting, or the input's end, keeps only the weeks that have begun" with scenarios {
   with_game(() => {
-    output = played("--side teacher --seed 3", each("t\nw\nquit\nt\n", "t\nw\n"))
+    output = played("--side teacher --seed 3", each("t\nquit\nt\n", "t\n"))
     expect output.contains("week 2 doesn't count") and not output.contains("After 2 weeks")
     expect output.ends_with("To play this term again, use --seed 3.\n")
+
+    begun = played("--side teacher --seed 3", each("t\nw\nquit\nt\n", "t\nw\n"))
+    expect begun.contains("After 2 weeks") and not begun.contains("Week 3")
+    expect not begun.contains("ends early") and begun.ends_with("use --seed 3.\n")
     expect not played("--seed 3", each("q\n", "")).contains("Week 1")
   })
 }
@@ -140,7 +143,7 @@ test "the computer's choice doesn't depend on mine" (seed: Int) with scenarios {
   set_time_limit(120s)
   with_game(() => {
     arguments = "--side class --weeks 1 --seed {seed}"
-    had_exam = ["c", "r", "a"].map(move => played(arguments, move).contains("After 1 week"))
+    had_exam = ["c", "r", "a"].map(move => not played(arguments, move).contains("Tuesday: "))
     expect had_exam[0] == had_exam[1] and had_exam[1] == had_exam[2]
   })
 }
@@ -174,8 +177,8 @@ test "a game looks the same whatever is sealed, until I've moved" with scenarios
 
     // The choices really were different.
     moved = if sealed.side is :teacher { "rest\n" } else { "wait\n" }
-    expect played("{arguments} {seed}", moved).trim_suffix("{seed}.\n")
-      != played("{arguments} {twin}", moved).trim_suffix("{twin}.\n")
+    expect played("{arguments} {seed}", moved).cut_text("chances: ").0
+      != played("{arguments} {twin}", moved).cut_text("chances: ").0
   })
 }
 

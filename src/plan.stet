@@ -154,6 +154,14 @@ pub fn Plan.draw(self, situation: Situation, side: Side, edit dice: Rng) -> Move
   situation.moves(side)[@mix(situation, side).draw(edit dice)]
 }
 
+// The move with the greatest chance in the side's best mix. Of two such, it's the earlier.
+pub fn Plan.likeliest(self, situation: Situation, side: Side) -> Move {
+  claim result.side == side and situation.allows(result)
+
+  at = @mix(situation, side).weights.find_max_by(weight => weight) else panic("a mix has tickets")
+  situation.moves(side)[at]
+}
+
 pub fn Plan.value(self, situation: Situation) -> Fraction { @solution(situation).value }
 
 // The teacher's average lead for a week, when both sides play their best.

@@ -9,14 +9,30 @@ import ./rules { Move, Score, Side, Situation, Turn, Week }
 import ./screens
 import ./timetable { Timetable }
 
+// Who makes the moves for the player's side.
+type Seat = player | stand_in
+
+fn stand_in_move(plan: Plan, side: Side, today: Situation) -> Move {
+  move = plan.likeliest(today, side)
+  Console.print("  The stand-in chooses to {move.name}.")
+  move
+}
+
 // All that the player sees and does while the computer's choice is sealed. It mustn't be given that
 // choice, or the dice.
-fn take_move(plan: Plan, side: Side, today: Situation) -> Move {
+fn take_move(plan: Plan, side: Side, today: Situation, edit seat: Seat) -> Move {
   claim if succeeds { result.side == side and today.allows(result) }
 
   Console.print(screens.morning(plan.timetable, today.day, side.rival()))
   moves = today.moves(side)
-  if moves.size > 1 { player.ask_move(plan, today, side) } else { moves[0] }
+  if moves.size == 1 { return moves[0] }
+  if seat is :stand_in { return stand_in_move(plan, side, today) }
+  player.ask_move(plan, today, side) catch player.Quit(quit) {
+    if today.day is :monday { fail quit }  // The week hasn't begun, so there's nothing to finish.
+    Console.print("  You leave, and a stand-in finishes the week.")
+    seat = :stand_in
+    stand_in_move(plan, side, today)
+  }
 }
 
 fn show_turn(plan: Plan, side: Side, today: Situation, turn: Turn) {
@@ -29,7 +45,7 @@ fn show_turn(plan: Plan, side: Side, today: Situation, turn: Turn) {
   if today.moves(side).size > 1 { Console.print(screens.chances(plan, today, side.rival())) }
 }
 
-pub fn play_day(plan: Plan, side: Side, today: Situation, edit dice: Rng) -> Turn {
+fn play_day(plan: Plan, side: Side, today: Situation, edit seat: Seat, edit dice: Rng) -> Turn {
   // The computer draws once, before anything is read, and what it drew is what it plays.
   claim before io.read_stdin_line(_) { Plan.draw returned _ }
   claim never uses Stdin except [io.read_stdin_line]
@@ -47,8 +63,8 @@ pub fn play_day(plan: Plan, side: Side, today: Situation, edit dice: Rng) -> Tur
   // call, whose arguments were fixed before the draw.
   claim never uses Console except [take_move, show_turn]
   claim take_move.calls.size == 1
-  claim before take_move(shown, mover, day) {
-    identical(shown, plan) and mover == side and day == today
+  claim before take_move(shown, mover, day, seated) {
+    identical(shown, plan) and mover == side and day == today and seated == old seat
   }
 
   claim before show_turn(_, _, _, _) { take_move returned _ }
@@ -68,14 +84,15 @@ pub fn play_day(plan: Plan, side: Side, today: Situation, edit dice: Rng) -> Tur
   }
 
   claim if succeeds { today.allows(result.teacher) and today.allows(result.class) }
+  claim if fails player.Quit(_) { today.day is :monday }
 
   sealed = plan.draw(today, side.rival(), edit dice)
-  turn = Turn.of(sealed, take_move(plan, side, today))
+  turn = Turn.of(sealed, take_move(plan, side, today, edit seat))
   show_turn(plan, side, today, turn)
   turn
 }
 
-fn play_week(plan: Plan, side: Side, edit dice: Rng) -> Week uses Stdin, Console {
+fn play_week(plan: Plan, side: Side, edit seat: Seat, edit dice: Rng) -> Week uses Stdin, Console {
   // A week that counts has had exactly one exam.
   claim if succeeds { result.turns.count(turn => turn.teacher is :test) == 1 }
 
@@ -88,7 +105,7 @@ fn play_week(plan: Plan, side: Side, edit dice: Rng) -> Week uses Stdin, Console
   }
 
   // Each is played as the day that it really is, with the accusation only if it's unspent.
-  claim before play_day(used, mover, today, _) {
+  claim before play_day(used, mover, today, _, _) {
     earlier = play_day.calls
     identical(used, plan)
       and mover == side
@@ -100,7 +117,7 @@ fn play_week(plan: Plan, side: Side, edit dice: Rng) -> Week uses Stdin, Console
   claim never uses Console except [play_day]
 
   var week = Week.new()
-  while week.today is some(today) { week.play(play_day(plan, side, today, edit dice)) }
+  while week.today is some(today) { week.play(play_day(plan, side, today, edit seat, edit dice)) }
   week
 }
 
@@ -118,7 +135,7 @@ spec fn week_points(timetable: Timetable, finished: Week?, side: Side) -> Int {
 }
 
 pub fn play(plan: Plan, side: Side, seed: Int, weeks: Int) {
-  claim before play_week(used, mover, _) { identical(used, plan) and mover == side }
+  claim before play_week(used, mover, _, _) { identical(used, plan) and mover == side }
 
   // The standings and the verdict count each finished week once, and nothing else.
   claim before screens.standing(_, score, count) { is_term_so_far(plan.timetable, score, count) }
@@ -133,7 +150,7 @@ pub fn play(plan: Plan, side: Side, seed: Int, weeks: Int) {
         and is_term_so_far(plan.timetable, score, count))
   }
 
-  var score = Score {}, habits = Habits(side), finished = 0
+  var score = Score {}, habits = Habits(side), finished = 0, own_weeks = 0, seat = Seat.player
   for number in 1..=weeks {
     invariant finished == number - 1 and is_term_so_far(plan.timetable, score, finished)
 
@@ -142,18 +159,24 @@ pub fn play(plan: Plan, side: Side, seed: Int, weeks: Int) {
     // Each week has its own dice, so that what the player did in one can't shift another's draws.
     // Stream 0 made the timetable.
     var dice = random.stream(seed, number)
-    week = play_week(plan, side, edit dice) catch player.Quit(_) {
+    week = play_week(plan, side, edit seat, edit dice) catch player.Quit(_) {
       Console.print("\nThe term ends early, and week {number} doesn't count.")
       break
     }
 
     score = score.plus(week.score(plan.timetable))
-    habits.record(week)
     finished = number
     Console.print(screens.standing(plan, score, finished))
+    if seat is :stand_in { break }
+
+    // The report card is only about the weeks that the player saw through.
+    habits.record(week)
+    own_weeks = number
   }
 
   if finished == 0 { return }
   Console.print("\n{screens.verdict(plan, side, score, finished)}")
-  Console.print("\n{report_card.text(plan, habits, finished)}")
+  if own_weeks > 0 {
+    Console.print("\n{report_card.text(plan, habits, own_weeks)}")
+  }
 }

@@ -5,17 +5,25 @@ import ./timetable { Day }
 // Returns all that a day prints, for this input.
 fn day_text(plan: Plan, side: Side, today: Situation, seed: Int, input: Str) -> Text {
   with Stdin = FakeStdin.new(input), Stdout, Console = FakeStdout.new() {
-    var dice = random.new(seed)
-    _ = play_day(plan, side, today, edit dice) catch player.Quit(_) {}
+    var dice = random.new(seed), seat = Seat.player
+    _ = play_day(plan, side, today, edit seat, edit dice) catch player.Quit(_) {}
     Stdout.out.utf8_lossy()
   }
 }
 
-test "on any day, nothing that's printed before my move depends on the dice" {
+test "on any day, nothing that's printed before my side's move depends on the dice" {
   plan = Plan(Timetable.from_seed(each(3, 7)))
   today = each(rules.situations.filter(situation => situation.day != :friday))
   side = each(Side.all)
-  unmoved = List.filled_by(30, seed => day_text(plan, side, today, seed, "odds\nhelp\npeek\n"))
+  unmoved = List.filled_by(30, seed => {
+    // After Monday the stand-in moves for me, and only then come two lines about the turn.
+    text = day_text(plan, side, today, seed, "odds\nhelp\npeek\n")
+    lines = text.lines()
+    if today.day is :monday { return text }
+    expect lines[lines.size - 3].starts_with("  The stand-in chooses to ")
+    lines[..lines.size - 2].join("\n")
+  })
+
   expect Set.of(unmoved).size == 1
 
   // After it, they show each move that has a chance, and nothing more.
