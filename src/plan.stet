@@ -157,6 +157,10 @@ pub fn Plan.draw(self, situation: Situation, side: Side, edit dice: Rng) -> Move
 // The move with the greatest chance in the side's best mix. Of two such, it's the earlier.
 pub fn Plan.likeliest(self, situation: Situation, side: Side) -> Move {
   claim result.side == side and situation.allows(result)
+  spec weights = @mix(situation, side).weights
+  claim situation.moves(side).find(result) is some(chosen) and every other, weight in weights {
+    if other < chosen { weight < weights[chosen] } else { weight <= weights[chosen] }
+  }
 
   at = @mix(situation, side).weights.find_max_by(weight => weight) else panic("a mix has tickets")
   situation.moves(side)[at]

@@ -23,6 +23,19 @@ fn stand_in_move(plan: Plan, side: Side, today: Situation) -> Move {
 fn take_move(plan: Plan, side: Side, today: Situation, edit seat: Seat) -> Move {
   claim if succeeds { result.side == side and today.allows(result) }
 
+  // The stand-in takes over when the player quits, and only then. It never hands back.
+  claim if succeeds {
+    (seat is :stand_in) == (old seat is :stand_in or player.ask_move failed player.Quit(_))
+  }
+
+  // Its move depends on nothing but the plan and the day.
+  claim if succeeds and today.day is not :friday {
+    match seat {
+      :player => last player.ask_move returned move and move == result
+      :stand_in => result == plan.likeliest(today, side)
+    }
+  }
+
   Console.print(screens.morning(plan.timetable, today.day, side.rival()))
   moves = today.moves(side)
   if moves.size == 1 { return moves[0] }
@@ -92,6 +105,10 @@ fn play_day(plan: Plan, side: Side, today: Situation, edit seat: Seat, edit dice
   turn
 }
 
+spec fn is_player_still_here() -> Bool {
+  player.ask_move never failed and stand_in_move never called
+}
+
 fn play_week(plan: Plan, side: Side, edit seat: Seat, edit dice: Rng) -> Week uses Stdin, Console {
   // A week that counts has had exactly one exam.
   claim if succeeds { result.turns.count(turn => turn.teacher is :test) == 1 }
@@ -116,8 +133,17 @@ fn play_week(plan: Plan, side: Side, edit seat: Seat, edit dice: Rng) -> Week us
   // It has the dice, so it prints nothing of its own.
   claim never uses Console except [play_day]
 
+  // The player is asked until they leave, and the stand-in only moves after that.
+  claim before io.read_stdin_line(_) { old seat is :player and player.ask_move never failed }
+  claim if succeeds and seat is :player { is_player_still_here() }
+
   var week = Week.new()
-  while week.today is some(today) { week.play(play_day(plan, side, today, edit seat, edit dice)) }
+  while week.today is some(today) {
+    invariant if seat is :player { old seat is :player and is_player_still_here() }
+
+    week.play(play_day(plan, side, today, edit seat, edit dice))
+  }
+
   week
 }
 
@@ -150,9 +176,17 @@ pub fn play(plan: Plan, side: Side, seed: Int, weeks: Int) {
         and is_term_so_far(plan.timetable, score, count))
   }
 
+  // Nothing is read once the player has left.
+  claim before io.read_stdin_line(_) { player.ask_move never failed }
+
+  // No week that the stand-in played in is counted among the player's habits. Those that are
+  // counted after the verdict belong to the computers that the player is graded against.
+  claim before Habits.record(_, _) { stand_in_move never called or screens.verdict returned _ }
+
   var score = Score {}, habits = Habits(side), finished = 0, own_weeks = 0, seat = Seat.player
   for number in 1..=weeks {
     invariant finished == number - 1 and is_term_so_far(plan.timetable, score, finished)
+    invariant seat is :player and is_player_still_here()
 
     Console.print("\n--- Week {number} of {weeks} ---")
 
