@@ -99,6 +99,32 @@ test "whenever I quit, each week that's begun has one exam, and all its points a
     }
 }
 
+// A term's lines up to its last standing, without those that say who's to move.
+fn play_by_play(text: Str) -> List<Str> {
+  lines = text.lines().filter(line => not line.contains("stand-in") and not line.contains("Do you"))
+  copy lines[..(lines.find_last_where(line => line.starts_with("After ")) else 0) + 1]
+}
+
+test "the stand-in's week is as if I had typed its moves, except that it's left off the card" (
+  seed: Int,
+  side: Side,
+  moves: List<Move>,
+) {
+  set_time_limit(120s)
+  plan = Plan(Timetable.from_seed(seed))
+  weeks = moves.size + 1  // So the input ends before the term does.
+  left = term_text(plan, side, seed, weeks, typed(moves))
+  if left.contains("ends early") { return }
+  expect left.count("You leave") == 1
+
+  chosen = left.lines().filter_map(line => line.strip_prefix("  The stand-in chooses to "))
+  stayed = term_text(plan, side, seed, weeks, typed(moves) + chosen.join("").replace(".", "\n"))
+  expect play_by_play(left) == play_by_play(stayed) and verdicts(left) == verdicts(stayed)
+
+  own_weeks = term_text(plan, side, seed, left.count("--- Week") - 1, typed(moves))
+  expect left.cut_text("--- Report card").1 == own_weeks.cut_text("--- Report card").1
+}
+
 // The turns of a one-week term, and how much the verdict says that the player beat par by.
 data Ending { turns: List<Turn>, margin: Fraction }
 

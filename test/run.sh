@@ -49,6 +49,15 @@ for side in teacher class; do
   draws_follow_chances $side < out
 done
 
+# A long term that's left in its last week counts every week, and the rest of the input is unread.
+# The teacher tests on each Monday but the last, so every answer before that is a whole week.
+{ yes t | head -n $((weeks - 1)); printf 'w\nquit\nunread\n'; } > moves
+{ "$PROGRAM" --side teacher --weeks $weeks --seed 11 > out; cat > rest; } < moves
+[ "$(grep -c '^After ' out)" = $weeks ]
+[ "$(grep -cE 'The exam (comes|lands)|caught holding the papers' out)" = $weeks ]
+grep -q "^  Monday  *test $((weeks - 1))  " out
+[ "$(cat rest)" = unread ]
+
 # An answer of a megabyte is refused like any other wrong one.
 { head -c 1000000 /dev/zero | tr '\0' t; printf '\nt\n'; } > moves
 "$PROGRAM" --side teacher --weeks 1 < moves > out
