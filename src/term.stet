@@ -169,6 +169,9 @@ pub fn play(plan: Plan, side: Side, seed: Int, weeks: Int) {
     identical(used, plan) and judged == side and is_term_so_far(plan.timetable, score, count)
   }
 
+  // A week that was cut short by unreadable input can't be left out either: there's no verdict.
+  claim before screens.verdict(_, _, _, _) { play_week never failed io.Error(_) }
+
   // Whoever has played a day gets a verdict, and no week is played after it.
   claim if succeeds {
     play_day never returned _
