@@ -1,26 +1,23 @@
 # Notes
 
 ## Open questions about the spec
-- **What makes an exam "expected"?** Here it's expected if the class crammed for it, if the class
-  accused the teacher that day, or if it falls on Friday.
-- **What does the accusation do?** Here it's a bet of 5 points that the exam is today, and the class
-  has one for each week. It can't be made on Friday, when everybody knows.
-- **Should quitting in the middle of a week wipe out that week's points?** Here it does, and that's
-  a way to beat par. A class that accuses on the first Monday and then quits either wins or gets no
-  verdict, and averages about 2.7 better than par. The alternative is to count the dropped week's
-  points, with its remaining days at the key's "lead to come".
+None.
 
 ## Rules that must always hold
-1. Exactly one exam happens each week, on Friday at the latest.
-2. An expected exam scores nothing for the teacher.
-3. The class accuses at most once a week.
+1. Every week that's begun has exactly one exam, on Friday at the latest, and all of its points
+   count once in the verdict. A week has begun once Monday's turn has been played.
+2. An expected exam scores nothing for the teacher. It's expected if the class crammed or accused
+   that day, or if it's Friday.
+3. The class accuses at most once a week, and never on Friday. It's a bet of 5 points.
 4. The computer's chances are exact fractions that add up to one, and it draws by those chances.
 5. The computer draws its choice before it reads mine, and sticks to it. Nothing that I'm shown
    before I move gives that choice away.
-6. The computer plays the best mix: no way of playing beats par against it on average, so long as
-   each week that's begun is played to its end.
+6. The computer plays the best mix: no way of playing beats par against it on average, whenever
+   I quit.
 7. What the report card says a rival could have scored against my habits is exactly the most that
    one could.
+8. The stand-in knows no more of the computer's sealed choice than I do, and none of its moves is
+   counted as my habit.
 
 ## Other rules that a player would notice
 - A term keeps one timetable, with no subject twice, so that habits can show from week to week.
@@ -29,8 +26,11 @@
 - The seed is only shown at the end, since it gives away the computer's draws. A fresh one has 15
   digits, so that it can't be found by trying each against the timetable.
 - Answers may be in any case, and any start of a word will do. A wrong one is asked again.
-- `quit`, or the end of the input, drops the unfinished week, reports on the others and exits with
-  0. Input that can't be read exits with 1, and a wrong option with 2.
+- The end of the input is the same as `quit`. Nothing is read after either, and the exit status is
+  0. Input that can't be read exits with 1 and gives no verdict, and a wrong option exits with 2.
+- The stand-in goes by the exact chances, and of two moves that are as likely, takes the one that
+  the question lists first. It says what it chose in place of each question.
+- If no week has begun there's no verdict, and if you played none to its end there's no report card.
 - A lead that's exactly on par is a draw.
 - Each percent and decimal is rounded on its own, with halves going to the even digit. So a pair of
   chances always shows as 100%, but the five for the exam's day may be a point or two off it.

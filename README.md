@@ -23,14 +23,20 @@ the teacher's average lead when both sides play their best. The teacher wins by 
 above par, and the class by holding the lead below it.
 
 Type a move or its first letter, or `odds` (today's payoff table and its solution), `key`, `help` or
-`quit`. If you play each week out, knowing the computer's chances won't help you beat it on average,
-so a win takes some luck. A good grade takes being hard to read.
+`quit`. No way of playing beats par on average, even if you know the computer's chances and choose
+when to quit, so a win takes some luck. A good grade takes being hard to read.
+
+If you quit at a Monday's question, that week hasn't begun, and doesn't count. On a later day, a
+stand-in finishes the week with the likeliest moves of your side's best mix, and then the term is
+over. That week counts in the verdict, but the report card only covers those that you played out.
 
 ## How sure it is
 The proofs are about calls that return, so they don't rule out a crash.
 
 **Proved**
-- A week that counts has exactly one exam, on Friday at the latest, and at most one accusation.
+- Once a day of a week has been played, that week is finished and is in the verdict, whenever you
+  quit. Only input that can't be read stops it, and then there's no verdict at all.
+- A finished week has exactly one exam, on Friday at the latest, and at most one accusation.
 - Every turn scores what the table above says, so an expected exam scores nothing for the teacher.
   The totals behind the standings and the verdict count each day of each finished week once.
 - The verdict is a win, a draw or a loss by the rule above, for the side that you played.
@@ -38,18 +44,22 @@ The proofs are about calls that return, so they don't rule out a crash.
 - The chances in a mix are exact fractions, never negative, that add up to one. A draw takes one
   ticket from the random generator, and each choice holds exactly its share of the tickets.
 - Each day, the computer draws once, before your move is read, from the solved mix for that day and
-  its own side. The day's turn has the move that it drew and yours, and both are allowed that day.
-- From the start of a day until you've moved, all that's printed comes from code that's given
+  its own side. The day's turn has the move that it drew and yours or the stand-in's, and both are
+  allowed that day.
+- From the start of a day until your side has moved, all that's printed comes from code that's given
   neither the computer's choice nor its dice.
+- The stand-in only plays once you've quit, and no answer is read after that. Its move is the
+  likeliest of the day's best mix, or the earlier of two such, whatever the computer has sealed.
+  No week that it played in is counted among your habits.
 - Against the solved mixes, on either side, no choice of a reply for each situation beats par over
-  an average week that's played to its end. This rests on the check below.
+  an average week. This rests on the check below.
 - Given the mixes that stand for your habits, the report card's replies reach the average lead that
   it works out, and no other replies do better. Counting your habits is only tested.
 
 The last two speak of a rival whose reply depends on the day and on whether the accusation is spent.
-One that also tosses coins or remembers more is in effect choosing among those, but that step isn't
-proved. Nor do they cover a player who quits a week that's going badly, who can beat par (NOTES.md).
-src/best_play.stet defines the average, and src/ratio.stet the arithmetic.
+One that also tosses coins, remembers more or hands over to the stand-in is in effect choosing among
+those, but that step isn't proved. Nor is the step from one week to a term that you stop on a Monday
+of your choosing. src/best_play.stet defines the average, and src/ratio.stet the arithmetic.
 
 **Checked each time that a table is solved**
 - Neither side can do better than the table's value against the other's mix. It's proved that the
@@ -57,6 +67,9 @@ src/best_play.stet defines the average, and src/ratio.stet the arithmetic.
   shows that it does for all 215,040 timetables.
 
 **Only tested**
+- That a player who remembers the week and may quit at any question averages par at best. Every such
+  way to play a week is tried against the game itself, on both sides of four timetables.
+- That the stand-in's week reads as if you had typed its moves, and leaves the report card as it was.
 - The words and numbers that are printed, apart from which verdict it is. The chances that are shown
   after a turn are proved to be asked for with the computer's day and side, and their text is tested
   against the moves that it makes in terms of 20,000 weeks.

@@ -18,8 +18,8 @@ fn stand_in_move(plan: Plan, side: Side, today: Situation) -> Move {
   move
 }
 
-// All that the player sees and does while the computer's choice is sealed. It mustn't be given that
-// choice, or the dice.
+// All that the player or the stand-in sees and does while the computer's choice is sealed. It
+// mustn't be given that choice, or the dice.
 fn take_move(plan: Plan, side: Side, today: Situation, edit seat: Seat) -> Move {
   claim if succeeds { result.side == side and today.allows(result) }
 
@@ -28,7 +28,7 @@ fn take_move(plan: Plan, side: Side, today: Situation, edit seat: Seat) -> Move 
     (seat is :stand_in) == (old seat is :stand_in or player.ask_move failed player.Quit(_))
   }
 
-  // Its move depends on nothing but the plan and the day.
+  // The move is the player's answer, or else one that depends only on the plan and the day.
   claim if succeeds and today.day is not :friday {
     match seat {
       :player => last player.ask_move returned move and move == result
