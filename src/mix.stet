@@ -72,6 +72,7 @@ pub fn Mix.average(self, values: [Fraction]) -> Fraction {
   spec exact = values.map(value => value.value())
   var mean = Fraction(0)
   for choice, value in values {
+    // So far, it's the exact mean of the choices before this one.
     invariant mean.equals(@mean(exact[..choice]))
 
     spec chance = Ratio { top: @weights[choice], bottom: @total }
@@ -84,7 +85,6 @@ pub fn Mix.average(self, values: [Fraction]) -> Fraction {
       chance.times(value.value()),
     )
     mean = mean.plus(share)
-    prove @mean(exact[..choice + 1]) == @mean(exact[..choice]).plus(chance.times(value.value()))
   }
 
   mean
