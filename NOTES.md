@@ -4,6 +4,8 @@
 None.
 
 ## Rules that must always hold
+"The computer" is either rival: the solver or the learner.
+
 1. Every week that's begun has exactly one exam, on Friday at the latest, and all of its points
    count once in the verdict. A week has begun once Monday's turn has been played.
 2. An expected exam scores nothing for the teacher. It's expected if the class crammed or accused
@@ -12,12 +14,15 @@ None.
 4. The computer's chances are exact fractions that add up to one, and it draws by those chances.
 5. The computer draws its choice before it reads mine, and sticks to it. Nothing that I'm shown
    before I move gives that choice away.
-6. The computer plays the best mix: no way of playing beats par against it on average, whenever
+6. The solver plays the best mix: no way of playing beats par against it on average, whenever
    I quit.
 7. What the report card says a rival could have scored against my habits is exactly the most that
    one could.
 8. The stand-in knows no more of the computer's sealed choice than I do, and none of its moves is
    counted as my habit.
+9. The learner's chances depend only on the timetable and my earlier, finished weeks.
+10. If I play the best mix, I average par or better against the learner.
+11. Before rounding, skill and luck add up exactly to my margin over par.
 
 ## Other rules that a player would notice
 - A term keeps one timetable, with no subject twice, so that habits can show from week to week.
@@ -45,3 +50,14 @@ None.
   you're at least as hard to read as 50 of them, a B for 25, a C for 10, a D for 1, and else an F.
   That's measured by what habits cost and not by how regular they are, so a class that always rests
   can get an A in a short term where resting was mostly right.
+- Before each week, the learner leans toward the report card's reply in each situation: by 1/5 for
+  each time that it has come up, and by 4/5 at most. Its best mix shares what's left. Of replies
+  that are as good, it takes the one that the question lists first.
+- Both rivals roll the same dice, so a seed's first week has the same moves against either.
+- The chances after a turn are those that the computer drew by, and a lean is only told then.
+  `odds`, `key` and the stand-in go by the best mixes. Friday shows no chances, and so no lean.
+- Skill is what my moves averaged against the learner's real chances, over each day's value in
+  `odds`, and luck is what its draws added to that. The stand-in's turns count. They're only shown
+  against the learner, after a verdict. Each is rounded on its own, so their sum may look 0.01
+  off the margin.
+- `--key` plays no term, so its last line never names the rival.
