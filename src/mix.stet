@@ -35,6 +35,15 @@ pub fn Mix.chance(self, choice: Size) -> Fraction {
   Fraction(@weights[choice], @total)
 }
 
+// Moves `parts` out of `whole` of every choice's chance over to the favorite.
+pub fn Mix.leaning(self, favorite: Size, parts: Int, whole: Int) -> Mix {
+  require favorite < @weights.size, 0 <= parts <= whole, whole > 0
+
+  var weights = @weights.map(weight => weight * (whole - parts))
+  weights[favorite] += @total * parts
+  Mix { weights, total: @total * whole }
+}
+
 // The sum of each choice's value times its chance.
 pub spec fn Mix.mean(self, values: [Ratio]) -> Ratio {
   value = values.last() else return ratio.whole(0)

@@ -23,3 +23,10 @@ test "draws follow the chances" {
 }
 
 expect Mix.of([1, 3])?.average([Fraction(8), Fraction(2)]) == Fraction(7, 2)
+
+test "a lean of 2/5 turns chances of 7/10 and 3/10 into 21/50 and 29/50" {
+  mix = Mix.of([7, 3])?.leaning(1, 2, 5) else panic("these are fair weights")
+  expect mix.chance(0) == Fraction(21, 50) and mix.chance(1) == Fraction(29, 50)
+}
+
+expect Mix.of([0, 2, 1])?.leaning(0, 1, 5).chance(0) == Fraction(1, 5)

@@ -2,7 +2,7 @@
 // weeks from Monday forward, and calls neither the scoring nor the backward search.
 import ./fraction { Fraction }
 import ./mix { Mix }
-import ./rules { Situation }
+import ./rules { Side, Situation, Turn }
 import ./timetable { Day, Timetable }
 
 // Chances for test and wait, or for cram, rest and (while it lasts) accuse.
@@ -109,4 +109,24 @@ pub fn lowest_lead(timetable: Timetable, teacher: Strategy) -> Fraction {
   classes = fixed_strategies(can_accuse => if can_accuse { 3 } else { 2 })
   leads = classes.map(class => average_lead(timetable, teacher, class))
   leads.first_where(one => not leads.any(other => one.exceeds(other))) else panic("one is lowest")
+}
+
+// How often a side made each of its moves in a situation, over these weeks.
+pub fn counts(side: Side, weeks: [List<Turn>], today: Situation) -> List<Int> {
+  day = Int(today.day)
+  turns = weeks
+    .filter(week => week.size > day)
+    .filter(week => week[..day].all(turn => turn.class is not :accuse) == today.has_accusation)
+    .map(week => week[day])
+  today.moves(side).map(move => turns.count(turn => move == turn.teacher or move == turn.class))
+}
+
+// The learner's chances, if it has seen the player so many times and has the reply at this
+// position.
+pub fn leaned(best: Mix, sightings: Int, reply: Size) -> List<Fraction> {
+  lean = Fraction(if sightings > 4 { 4 } else { sightings }, 5)
+  List.filled_by(best.weights.size, at => {
+    kept = Fraction(best.weights[at], best.total).times(Fraction(1).minus(lean))
+    if at == reply { kept.plus(lean) } else { kept }
+  })
 }

@@ -1,0 +1,68 @@
+// How the computer plays one week: by its best mixes, or leaning against the player's habits.
+import random { Rng }
+import ./habits { Habits }
+import ./mix { Mix }
+import ./plan { Plan }
+import ./rules { Move, Side, Situation }
+
+pub type Rival = solver | learner
+
+const max_fifths = 4
+
+// How often the learner has seen the player in a situation, and its best reply there.
+pub data Lean { sightings: Int, reply: Move } where sightings > 0
+
+// How far it leans toward that reply.
+pub fn Lean.fifths(self) -> Int { min(@sightings, max_fifths) }
+
+// It's made before a week begins, and nothing changes it.
+pub type Computer {
+  pub readonly rival: Rival,
+  pub readonly side: Side,
+  leans: Map<Situation, Lean>,
+}
+
+// The computer that faces a player with these habits.
+pub fn Computer.new(rival: Rival, plan: Plan, habits: Habits) -> Computer uses nothing {
+  leans = match rival {
+    :solver => Map<Situation, Lean>()
+    :learner => study(plan, habits)
+  }
+
+  Computer { rival, side: habits.side.rival(), leans }
+}
+
+fn study(plan: Plan, habits: Habits) -> Map<Situation, Lean> {
+  replies = habits.exploit(plan).replies
+  var leans = Map<Situation, Lean>()
+  for today in rules.situations {
+    habit = habits.seen(today) else continue
+    leans[today] = Lean { sightings: habit.total, reply: replies[today] }
+  }
+
+  leans
+}
+
+// Returns none where it plays its best mix.
+pub fn Computer.lean(self, today: Situation) -> Lean? { @leans.get(today) }
+
+// Its real chances for `today.moves(side)`.
+pub fn Computer.mix(self, plan: Plan, today: Situation) -> Mix {
+  best = plan.mix(today, @side)
+  lean = @lean(today) else return best
+  favorite = today.moves(@side).find(lean.reply) else panic("a reply is an allowed move")
+  best.leaning(favorite, lean.fifths(), 5)
+}
+
+// Its move. It isn't told the player's.
+pub fn Computer.draw(self, plan: Plan, today: Situation, edit dice: Rng) -> Move {
+  claim result.side == @side and today.allows(result)
+
+  // It's the outcome of one draw by its chances for this situation.
+  claim Mix.draw.calls.size == 1
+  claim last Mix.draw(hat, _) returned choice
+    and hat == @mix(plan, today)
+    and today.moves(@side).get(choice) == result
+
+  today.moves(@side)[@mix(plan, today).draw(edit dice)]
+}
