@@ -1,5 +1,6 @@
 import cli
 import io
+import ./computer { Rival }
 import ./plan { Plan }
 import ./player
 import ./rules { Side }
@@ -19,13 +20,16 @@ type Weeks = Int where it >= 1, "has to be at least 1"
 
 // A guessing contest between a teacher, who must hold one exam a week, and a class.
 data Options {
-  side: Side?,       // the side that you play; you're asked if it's left out
-  weeks: Weeks = 8,  // the length of the term
-  seed: Int?,        // repeat the timetable and the dice of an earlier term
-  key: Bool,         // print the timetable and its answer key, and don't play
+  side: Side?,             // the side that you play; you're asked if it's left out
+  rival: Rival = :solver,  // the computer that you play against
+  weeks: Weeks = 8,        // the length of the term
+  seed: Int?,              // repeat the timetable and the dice of an earlier term
+  key: Bool,               // print the timetable and its answer key, and don't play
 }
 
-Options is cli.Cli { side as "--side", weeks as "--weeks N", seed as "--seed N" }
+Options is cli.Cli {
+  side as "--side", rival as "--rival", weeks as "--weeks N", seed as "--seed N"
+}
 
 fn run(options: Options) {
   seed = options.seed else (min_fresh_seed + Random.below(fresh_seeds))
@@ -35,12 +39,14 @@ fn run(options: Options) {
     Console.print("{lessons}\n\n{screens.answer_key(plan)}")
   } else {
     Console.print("THE SURPRISE EXAM\n\n{screens.rules_text}\n\n{lessons}")
+    if options.rival is :learner { Console.print("\n{screens.learner_notice}") }
     side = options.side else (player.ask_side() catch player.Quit(_) { return })
-    term.play(plan, side, seed, options.weeks)
+    term.play(plan, side, options.rival, seed, options.weeks)
   }
 
   // The seed gives away the computer's draws, so it's kept back until the end.
-  Console.print("\nTo play this term again, use --seed {seed}.")
+  rival = if options.rival is :learner and not options.key { " --rival learner" } else { "" }
+  Console.print("\nTo play this term again, use --seed {seed}{rival}.")
 }
 
 fn main() -> u8 {

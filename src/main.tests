@@ -24,6 +24,9 @@ test "a seed repeats its term" with scenarios {
 test "a wrong option is refused" with scenarios {
   with_game(() => {
     expect run_command(each("--seed seven", "--weeks 0", "--side janitor")).exit_code == 2
+
+    refused = run_command("--side class --seed 7 --rival oracle", input: "r\n")
+    expect refused.exit_code == 2 and refused.stdout == "" and refused.stderr.contains("learner")
   })
 }
 
@@ -575,5 +578,57 @@ test "once I've left, the game ends without waiting for the keyboard" with scena
     game = start_command("--side class --seed 7", has_terminal: true)
     game.type_text("accuse\nquit\n")
     expect game.wait_for_exit(1s) == 0 and game.terminal_output().contains("missed par by 1.21")
+  })
+}
+
+test "the solver is the default rival, and the key is the same for both" with scenarios {
+  with_game(() => {
+    arguments = "--side teacher --weeks 3 --seed 7"
+    output = played("{arguments} --rival solver", "odds\nt\nt\nt\n")
+    expect output == played(arguments, "odds\nt\nt\nt\n")
+    expect not output.contains("lean") and not output.contains("Skill")
+    expect played("--key --seed 7 --rival learner", "") == played("--key --seed 7", "")
+  })
+}
+
+test "the learner is announced before I pick a side, and its odds come with a warning"
+    with scenarios {
+  with_game(() => {
+    output = played("--weeks 4 --seed 7 --rival learner", "class\nodds\nr\nr\nc\nc\na\nr\n")
+    expect output.contains("""
+        Friday     Biology           0        -
+
+      Your rival is a learner: it leans against the habits of your finished weeks.
+
+      Will you play the teacher or the class?
+      """)
+    expect output.contains("""
+        The class's chances: cram 0, rest 21437/29792 (72%), accuse 8355/29792 (28%).
+        Those are the best mixes, but the learner may be leaning.
+        Do you cram, rest or accuse?
+      """)
+
+    // It hasn't seen a Tuesday with the accusation spent, so it doesn't lean there.
+    expect output.contains("""
+        The teacher's chances: test 853/2128 (40%), wait 1275/2128 (60%).
+        It had seen you here 1 time, and leaned 1/5 of the way to test.
+      Tuesday: History (surprise 8, fatigue 2). The teacher has sealed its choice.
+        Do you cram or rest?
+        The teacher waits, and the class rests. No points.
+        The teacher's chances: test 1/5 (20%), wait 4/5 (80%).
+      Wednesday:
+      """)
+    expect output.ends_with("\n\nTo play this term again, use --seed 7 --rival learner.\n")
+  })
+}
+
+test "help and the key are the same against the learner, and so is leaving before a week begins"
+    with scenarios {
+  with_game(() => {
+    arguments = "--side class --weeks 8 --seed 7"
+    expect played("{arguments} --rival learner", "help\nkey\nquit\n")
+      == played(arguments, "help\nkey\nquit\n")
+        .replace("\n--- Week 1", "\n{screens.learner_notice}\n\n--- Week 1")
+        .replace("--seed 7.", "--seed 7 --rival learner.")
   })
 }

@@ -1,6 +1,7 @@
 // Asks the person at the keyboard.
 import io
 import system
+import ./computer { Rival }
 import ./plan { Plan }
 import ./rules { Move, Side, Situation }
 import ./screens
@@ -29,7 +30,7 @@ pub fn ask_side() -> Side {
   }
 }
 
-pub fn ask_move(plan: Plan, today: Situation, side: Side) -> Move {
+pub fn ask_move(plan: Plan, today: Situation, side: Side, rival: Rival) -> Move {
   claim if succeeds { result.side == side and today.allows(result) }
 
   choices = screens.either(today.moves(side))
@@ -38,7 +39,7 @@ pub fn ask_move(plan: Plan, today: Situation, side: Side) -> Move {
     match Move.all.first_where(move => move.side == side and means(answer, move.name)) {
       some(move) if today.allows(move) => return move
       some(:accuse) => Console.print("  You've spent this week's accusation.")
-      _ if means(answer, "odds") => Console.print(screens.odds(plan, today))
+      _ if means(answer, "odds") => Console.print(screens.odds(plan, today, rival))
       _ if means(answer, "key") => Console.print(screens.answer_key(plan))
       _ if means(answer, "help") => Console.print(screens.rules_text)
       else => Console.print("  Type {choices}, or else odds, key, help or quit.")

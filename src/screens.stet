@@ -1,5 +1,6 @@
 // The words and tables that the player reads during a term.
 import unicode
+import ./computer { Computer, Rival }
 import ./fraction { Fraction }
 import ./mix { Mix }
 import ./plan { Plan }
@@ -23,6 +24,9 @@ pub const rules_text = """
   Type a move or its first letter. You can also type odds (today's payoff
   table), key (the whole week's best mixes), help or quit.
   """
+
+pub const learner_notice =
+  "Your rival is a learner: it leans against the habits of your finished weeks."
 
 pub fn timetable_text(timetable: Timetable) -> Text {
   var rows: List<List<Text>> = [["Day", "Subject", "Surprise", "Fatigue"]]
@@ -116,8 +120,7 @@ pub fn outcome(timetable: Timetable, day: Day, turn: Turn) -> Text {
 }
 
 // Such as "The teacher's chances: test 3/10 (30%), wait 7/10 (70%)."
-pub fn chances(plan: Plan, today: Situation, side: Side) -> Text {
-  mix = plan.mix(today, side)
+fn chances(mix: Mix, today: Situation, side: Side) -> Text {
   var parts = List<Text>()
   for at, move in today.moves(side) {
     chance = mix.chance(at)
@@ -128,7 +131,19 @@ pub fn chances(plan: Plan, today: Situation, side: Side) -> Text {
   "  The {side.name}'s chances: {parts.join(", ")}."
 }
 
-pub fn odds(plan: Plan, today: Situation) -> Text {
+// The chances that the computer drew by, and why, if they weren't its best mix.
+pub fn real_chances(plan: Plan, today: Situation, computer: Computer) -> Text {
+  claim before chances(mix, day, whose) {
+    mix == computer.mix(plan, today) and day == today and whose == computer.side
+  }
+
+  line = chances(computer.mix(plan, today), today, computer.side)
+  lean = computer.lean(today) else return line
+  times = lean.sightings.with_noun("time", "times")
+  "{line}\n  It had seen you here {times}, and leaned {lean.fifths()}/5 of the way to {lean.reply.name}."
+}
+
+pub fn odds(plan: Plan, today: Situation, rival: Rival) -> Text {
   var rows: List<List<Text>> = [[""]]
   for move in today.moves(:class) { rows[0].push(move.name) }
   payoffs = plan.payoffs(today)
@@ -137,13 +152,17 @@ pub fn odds(plan: Plan, today: Situation) -> Text {
     rows[at + 1].insert(0, move.name)
   }
 
-  """
+  best_play = """
       The lead that the teacher gains from today on, with best play after today:
     {columns(rows, [:left, :right, :right, :right])}
       With best play today too, it's {plan.value(today).decimal()}.
-    {chances(plan, today, :teacher)}
-    {chances(plan, today, :class)}
+    {chances(plan.mix(today, :teacher), today, :teacher)}
+    {chances(plan.mix(today, :class), today, :class)}
     """
+  match rival {
+    :solver => best_play
+    :learner => "{best_play}\n  Those are the best mixes, but the learner may be leaning."
+  }
 }
 
 pub fn standing(plan: Plan, score: Score, weeks: Int) -> Text {

@@ -38,7 +38,7 @@ test "the key prints each day's chance of the exam beside that day" (timetable: 
 
 test "the odds show a table with the accusation in it" {
   // After waiting, Tuesday is worth 4.38, or 4.41 with the accusation spent.
-  expect odds(sample_plan(), rules.week_start).contains("""
+  expect odds(sample_plan(), rules.week_start, :solver).contains("""
               cram   rest  accuse
         test  0.00  10.00   -5.00
         wait  9.38   4.38    9.41

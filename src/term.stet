@@ -1,6 +1,7 @@
 // A term of weeks between the player and the computer.
 import io
 import random { Rng }
+import ./computer { Computer, Rival }
 import ./habits { Habits }
 import ./plan { Plan }
 import ./player
@@ -19,8 +20,8 @@ fn stand_in_move(plan: Plan, side: Side, today: Situation) -> Move {
 }
 
 // All that the player or the stand-in sees and does while the computer's choice is sealed. It
-// mustn't be given that choice, or the dice.
-fn take_move(plan: Plan, side: Side, today: Situation, edit seat: Seat) -> Move {
+// mustn't be given that choice, the dice or the learner's leans.
+fn take_move(plan: Plan, side: Side, rival: Rival, today: Situation, edit seat: Seat) -> Move {
   claim if succeeds { result.side == side and today.allows(result) }
 
   // The stand-in takes over when the player quits, and only then. It never hands back.
@@ -40,7 +41,7 @@ fn take_move(plan: Plan, side: Side, today: Situation, edit seat: Seat) -> Move 
   moves = today.moves(side)
   if moves.size == 1 { return moves[0] }
   if seat is :stand_in { return stand_in_move(plan, side, today) }
-  player.ask_move(plan, today, side) catch player.Quit(quit) {
+  player.ask_move(plan, today, side, rival) catch player.Quit(quit) {
     if today.day is :monday { fail quit }  // The week hasn't begun, so there's nothing to finish.
     Console.print("  You leave, and a stand-in finishes the week.")
     seat = :stand_in
@@ -48,60 +49,72 @@ fn take_move(plan: Plan, side: Side, today: Situation, edit seat: Seat) -> Move 
   }
 }
 
-fn show_turn(plan: Plan, side: Side, today: Situation, turn: Turn) {
+fn show_turn(plan: Plan, computer: Computer, today: Situation, turn: Turn) {
   // The chances that it shows are the computer's own, for today.
-  claim before screens.chances(shown, day, whose) {
-    identical(shown, plan) and day == today and whose == side.rival()
+  claim before screens.real_chances(shown, day, whose) {
+    identical(shown, plan) and day == today and identical(whose, computer)
   }
 
   Console.print(screens.outcome(plan.timetable, today.day, turn))
-  if today.moves(side).size > 1 { Console.print(screens.chances(plan, today, side.rival())) }
+  if today.moves(computer.side).size > 1 {
+    Console.print(screens.real_chances(plan, today, computer))
+  }
 }
 
-fn play_day(plan: Plan, side: Side, today: Situation, edit seat: Seat, edit dice: Rng) -> Turn {
+fn play_day(
+  plan: Plan,
+  computer: Computer,
+  today: Situation,
+  edit seat: Seat,
+  edit dice: Rng,
+) -> Turn {
   // The computer draws once, before anything is read, and what it drew is what it plays.
-  claim before io.read_stdin_line(_) { Plan.draw returned _ }
+  claim before io.read_stdin_line(_) { Computer.draw returned _ }
   claim never uses Stdin except [io.read_stdin_line]
-  claim Plan.draw.calls.size <= 1
+  claim Computer.draw.calls.size <= 1
   claim if succeeds {
-    last Plan.draw returned move and result.move_of(side.rival()) == move
+    last Computer.draw returned move and result.move_of(computer.side) == move
   }
 
-  // It draws from its own side's mix for today, by this plan.
-  claim before Plan.draw(used, day, whose, _) {
-    identical(used, plan) and day == today and whose == side.rival()
+  // It draws by its own chances for today, by this plan.
+  claim before Computer.draw(drawer, used, day, _) {
+    identical(drawer, computer) and identical(used, plan) and day == today
   }
 
   // The draw is a secret until the player has moved. Before then, all that's printed comes from one
   // call, whose arguments were fixed before the draw.
   claim never uses Console except [take_move, show_turn]
   claim take_move.calls.size == 1
-  claim before take_move(shown, mover, day, seated) {
-    identical(shown, plan) and mover == side and day == today and seated == old seat
+  claim before take_move(shown, mover, rival, day, seated) {
+    identical(shown, plan)
+      and mover == computer.side.rival()
+      and rival == computer.rival
+      and day == today
+      and seated == old seat
   }
 
   claim before show_turn(_, _, _, _) { take_move returned _ }
 
   // What's shown afterward is the turn that counts.
   claim if succeeds {
-    last show_turn(shown, mover, day, turn) returned _
+    last show_turn(shown, drawer, day, turn) returned _
       and identical(shown, plan)
-      and mover == side
+      and identical(drawer, computer)
       and day == today
       and turn == result
   }
 
   // The player's move is played too.
   claim if succeeds {
-    last take_move returned move and result.move_of(side) == move
+    last take_move returned move and result.move_of(computer.side.rival()) == move
   }
 
   claim if succeeds { today.allows(result.teacher) and today.allows(result.class) }
   claim if fails player.Quit(_) { today.day is :monday }
 
-  sealed = plan.draw(today, side.rival(), edit dice)
-  turn = Turn.of(sealed, take_move(plan, side, today, edit seat))
-  show_turn(plan, side, today, turn)
+  sealed = computer.draw(plan, today, edit dice)
+  turn = Turn.of(sealed, take_move(plan, computer.side.rival(), computer.rival, today, edit seat))
+  show_turn(plan, computer, today, turn)
   turn
 }
 
@@ -109,7 +122,8 @@ spec fn is_player_still_here() -> Bool {
   player.ask_move never failed and stand_in_move never called
 }
 
-fn play_week(plan: Plan, side: Side, edit seat: Seat, edit dice: Rng) -> Week uses Stdin, Console {
+fn play_week(plan: Plan, computer: Computer, edit seat: Seat, edit dice: Rng) -> Week
+    uses Stdin, Console {
   // A week that counts has had exactly one exam.
   claim if succeeds { result.turns.count(turn => turn.teacher is :test) == 1 }
 
@@ -121,11 +135,12 @@ fn play_week(plan: Plan, side: Side, edit seat: Seat, edit dice: Rng) -> Week us
     play_day.calls.map(call => call.result) == result.turns.map(turn => some(turn))
   }
 
-  // Each is played as the day that it really is, with the accusation only if it's unspent.
-  claim before play_day(used, mover, today, _, _) {
+  // Each is played as the day that it really is, with the accusation only if it's unspent. The
+  // computer keeps the week's chances, whoever it faces.
+  claim before play_day(used, drawer, today, _, _) {
     earlier = play_day.calls
     identical(used, plan)
-      and mover == side
+      and identical(drawer, computer)
       and Int(today.day) == earlier.size
       and today.has_accusation == earlier.all(call => call.result?.class != Move.accuse)
   }
@@ -141,7 +156,7 @@ fn play_week(plan: Plan, side: Side, edit seat: Seat, edit dice: Rng) -> Week us
   while week.today is some(today) {
     invariant if seat is :player { old seat is :player and is_player_still_here() }
 
-    week.play(play_day(plan, side, today, edit seat, edit dice))
+    week.play(play_day(plan, computer, today, edit seat, edit dice))
   }
 
   week
@@ -160,8 +175,10 @@ spec fn week_points(timetable: Timetable, finished: Week?, side: Side) -> Int {
   rules.points(timetable, week.turns, side)
 }
 
-pub fn play(plan: Plan, side: Side, seed: Int, weeks: Int) {
-  claim before play_week(used, mover, _, _) { identical(used, plan) and mover == side }
+pub fn play(plan: Plan, side: Side, rival: Rival, seed: Int, weeks: Int) {
+  claim before play_week(used, computer, _, _) {
+    identical(used, plan) and computer.side == side.rival() and computer.rival == rival
+  }
 
   // The standings and the verdict count each finished week once, and nothing else.
   claim before screens.standing(_, score, count) { is_term_so_far(plan.timetable, score, count) }
@@ -196,7 +213,8 @@ pub fn play(plan: Plan, side: Side, seed: Int, weeks: Int) {
     // Each week has its own dice, so that what the player did in one can't shift another's draws.
     // Stream 0 made the timetable.
     var dice = random.stream(seed, number)
-    week = play_week(plan, side, edit seat, edit dice) catch player.Quit(_) {
+    computer = Computer(rival, plan, habits)
+    week = play_week(plan, computer, edit seat, edit dice) catch player.Quit(_) {
       Console.print("\nThe term ends early, and week {number} doesn't count.")
       break
     }

@@ -3,38 +3,67 @@ import ./fraction { Fraction }
 import ./timetable { Day }
 
 // Returns all that a day prints, for this input.
-fn day_text(plan: Plan, side: Side, today: Situation, seed: Int, input: Str) -> Text {
+fn day_text(plan: Plan, computer: Computer, today: Situation, seed: Int, input: Str) -> Text {
   with Stdin = FakeStdin.new(input), Stdout, Console = FakeStdout.new() {
     var dice = random.new(seed), seat = Seat.player
-    _ = play_day(plan, side, today, edit seat, edit dice) catch player.Quit(_) {}
+    _ = play_day(plan, computer, today, edit seat, edit dice) catch player.Quit(_) {}
     Stdout.out.utf8_lossy()
   }
+}
+
+// Has seen a week with the accusation spent on Monday and one without, so it knows every situation.
+fn seasoned(plan: Plan, side: Side, rival: Rival) -> Computer {
+  var habits = Habits(side)
+  for monday in [Move.accuse, :rest] {
+    var week = Week.new()
+    week.play(Turn { teacher: :wait, class: monday })
+    for _ in 0..3 { week.play(Turn { teacher: :wait, class: :cram }) }
+    week.play(Turn { teacher: :test, class: :rest })
+    habits.record(week)
+  }
+
+  Computer(rival, plan, habits)
 }
 
 test "on any day, nothing that's printed before my side's move depends on the dice" {
   plan = Plan(Timetable.from_seed(each(3, 7)))
   today = each(rules.situations.filter(situation => situation.day != :friday))
-  side = each(Side.all)
+  computer = seasoned(plan, each(Side.all), each(Rival.all))
+  turn_lines = if computer.rival is :learner { 3 } else { 2 }
   unmoved = List.filled_by(30, seed => {
-    // After Monday the stand-in moves for me, and only then come two lines about the turn.
-    text = day_text(plan, side, today, seed, "odds\nhelp\npeek\n")
+    // After Monday the stand-in moves for me, and only then come the lines about the turn.
+    text = day_text(plan, computer, today, seed, "odds\nhelp\npeek\n")
     lines = text.lines()
     if today.day is :monday { return text }
-    expect lines[lines.size - 3].starts_with("  The stand-in chooses to ")
-    lines[..lines.size - 2].join("\n")
+    expect lines[lines.size - turn_lines - 1].starts_with("  The stand-in chooses to ")
+    lines[..lines.size - turn_lines].join("\n")
   })
 
   expect Set.of(unmoved).size == 1
 
   // After it, they show each move that has a chance, and nothing more.
-  moved = List.filled_by(30, seed => day_text(plan, side, today, seed, "wait\nrest\n"))
-  expect Set.of(moved).size == plan.mix(today, side.rival()).weights.count(weight => weight > 0)
+  moved = List.filled_by(30, seed => day_text(plan, computer, today, seed, "wait\nrest\n"))
+  expect Set.of(moved).size == computer.mix(plan, today).weights.count(weight => weight > 0)
+}
+
+test "nothing that's printed before my move depends on how the learner is leaning" {
+  plan = Plan(Timetable.from_seed(7))
+  today = each(rules.situations.filter(situation => situation.day != :friday))
+  side = each(Side.all)
+  unmoved = [seasoned(plan, side, :learner), Computer(:learner, plan, Habits(side))].map(
+    computer => {
+      text = day_text(plan, computer, today, 1, "odds\nkey\nhelp\n")
+      Text(text.cut_text("The stand-in chooses").0)
+    }
+  )
+
+  expect unmoved[0] == unmoved[1] and unmoved[0].contains("the learner may be leaning")
 }
 
 // Returns all that a term prints, for this input.
-fn term_text(plan: Plan, side: Side, seed: Int, weeks: Int, input: Str) -> Text {
+fn term_text(plan: Plan, side: Side, rival: Rival, seed: Int, weeks: Int, input: Str) -> Text {
   with Stdin = FakeStdin.new(input), Stdout, Console = FakeStdout.new() {
-    play(plan, side, seed, weeks)
+    play(plan, side, rival, seed, weeks)
     Stdout.out.utf8_lossy()
   }
 }
@@ -79,13 +108,15 @@ type ShortTerm = Int where 1 <= it <= 4
 test "whenever I quit, each week that's begun has one exam, and all its points are in the verdict" (
   seed: Int,
   side: Side,
+  rival: Rival,
   weeks: ShortTerm,
   moves: List<Move>,
   types_quit: Bool,
 ) {
   set_time_limit(120s)
   plan = Plan(Timetable.from_seed(seed))
-  text = term_text(plan, side, seed, weeks, typed(moves) + if types_quit { "quit\n" } else { "" })
+  text =
+    term_text(plan, side, rival, seed, weeks, typed(moves) + if types_quit { "quit\n" } else { "" })
   begun = text.split_text("--- Week").filter(week => not outcomes(week).is_empty())
   for week in begun {
     expect outcomes(week).count(line => shown_turn(line).teacher is :test) == 1
@@ -108,28 +139,42 @@ fn play_by_play(text: Str) -> List<Str> {
 test "the stand-in's week is as if I had typed its moves, except that it's left off the card" (
   seed: Int,
   side: Side,
+  rival: Rival,
   moves: List<Move>,
 ) {
   set_time_limit(120s)
   plan = Plan(Timetable.from_seed(seed))
   weeks = moves.size + 1  // So the input ends before the term does.
-  left = term_text(plan, side, seed, weeks, typed(moves))
+  left = term_text(plan, side, rival, seed, weeks, typed(moves))
   if left.contains("ends early") { return }
   expect left.count("You leave") == 1
 
   chosen = left.lines().filter_map(line => line.strip_prefix("  The stand-in chooses to "))
-  stayed = term_text(plan, side, seed, weeks, typed(moves) + chosen.join("").replace(".", "\n"))
+  stayed =
+    term_text(plan, side, rival, seed, weeks, typed(moves) + chosen.join("").replace(".", "\n"))
   expect play_by_play(left) == play_by_play(stayed) and verdicts(left) == verdicts(stayed)
 
-  own_weeks = term_text(plan, side, seed, left.count("--- Week") - 1, typed(moves))
+  own_weeks = term_text(plan, side, rival, seed, left.count("--- Week") - 1, typed(moves))
   expect left.cut_text("--- Report card").1 == own_weeks.cut_text("--- Report card").1
 }
 
-// The turns of a one-week term, and how much the verdict says that the player beat par by.
+test "a seed's first week is the same against both rivals" (
+  seed: Int,
+  side: Side,
+  moves: List<Move>,
+) {
+  set_time_limit(120s)
+  plan = Plan(Timetable.from_seed(seed))
+  texts = Rival.all.map(rival => term_text(plan, side, rival, seed, 1, typed(moves)))
+  expect play_by_play(texts[0]) == play_by_play(texts[1])
+}
+
+// The turns of a one-week term against the solver, and how much its verdict says that the player
+// beat par by.
 data Ending { turns: List<Turn>, margin: Fraction }
 
 fn ending(plan: Plan, side: Side, seed: Int, input: Str) -> Ending {
-  text = term_text(plan, side, seed, 1, input)
+  text = term_text(plan, side, :solver, seed, 1, input)
   turns = outcomes(text).map(line => shown_turn(line))
   if verdicts(text).is_empty() { return Ending { turns, margin: Fraction(0) } }
   score = shown_score(text)
@@ -197,7 +242,7 @@ fn best_margin(plan: Plan, side: Side, week: Week) -> Fraction {
   best
 }
 
-test "no way of playing a week beats par on average, whenever the player quits" {
+test "no way of playing a week beats par on average against the solver, whenever the player quits" {
   set_time_limit(120s)
   plan = Plan(Timetable.from_seed(each(3, 7, 21, 50)))
   expect best_margin(plan, each(Side.all), Week.new()).decimal() == "0.00"
