@@ -130,3 +130,31 @@ pub fn leaned(best: Mix, sightings: Int, reply: Size) -> List<Fraction> {
     if at == reply { kept.plus(lean) } else { kept }
   })
 }
+
+// The skill and the luck of these turns for one side, against a rival with these chances. `best`
+// holds the teacher's and the class's best mixes.
+pub fn skill_and_luck(
+  timetable: Timetable,
+  best: (Strategy, Strategy),
+  side: Side,
+  rival: Strategy,
+  turns: [Turn],
+) -> (Fraction, Fraction) {
+  var skill = Fraction(0), luck = Fraction(0)
+  for day, turn in turns.first_items(4) {
+    can_accuse = turns[..day].all(earlier => earlier.class is not :accuse)
+    today = Situation { day: Day.all[day], has_accusation: can_accuse }
+    columns = today.moves(:class)
+    var made = copy best
+    made.0[today] = Mix.only(if turn.teacher is :test { test } else { wait }, 2)
+    made.1[today] = Mix.only(columns.find(turn.class) else panic("it's allowed"), columns.size)
+
+    var faced = copy made
+    if side is :teacher { faced.1[today] = rival[today] } else { faced.0[today] = rival[today] }
+    average = lead(timetable, faced.0, faced.1, day, can_accuse)
+    skill = skill.plus(average).minus(lead(timetable, best.0, best.1, day, can_accuse))
+    luck = luck.plus(lead(timetable, made.0, made.1, day, can_accuse)).minus(average)
+  }
+
+  if side is :teacher { (skill, luck) } else { (skill.negated(), luck.negated()) }
+}

@@ -6,6 +6,7 @@ import ./mix { Mix }
 import ./plan { Plan }
 import ./ratio
 import ./rules { Move, Score, Side, Situation, Turn }
+import ./skill { Split }
 import ./timetable { Day, Timetable }
 
 // Lines up the columns, and indents each row.
@@ -206,4 +207,8 @@ pub fn verdict(plan: Plan, player: Side, score: Score, weeks: Int) -> Text {
   } else {
     "It's a draw: you finished exactly on par."
   }
+}
+
+pub fn skill_and_luck(split: Split) -> Text {
+  "Skill was worth {split.skill.decimal()} to you, and luck {split.luck.decimal()}."
 }

@@ -8,6 +8,7 @@ import ./player
 import ./report_card
 import ./rules { Move, Score, Side, Situation, Turn, Week }
 import ./screens
+import ./skill { Split }
 import ./timetable { Timetable }
 
 // Who makes the moves for the player's side.
@@ -204,6 +205,7 @@ pub fn play(plan: Plan, side: Side, rival: Rival, seed: Int, weeks: Int) {
   claim before Habits.record(_, _) { stand_in_move never called or screens.verdict returned _ }
 
   var score = Score {}, habits = Habits(side), finished = 0, own_weeks = 0, seat = Seat.player
+  var split = Split()
   for number in 1..=weeks {
     invariant finished == number - 1 and is_term_so_far(plan.timetable, score, finished)
     invariant seat is :player and is_player_still_here()
@@ -220,6 +222,7 @@ pub fn play(plan: Plan, side: Side, rival: Rival, seed: Int, weeks: Int) {
     }
 
     score = score.plus(week.score(plan.timetable))
+    if rival is :learner { split = split.plus(skill.of_week(plan, computer, week)) }
     finished = number
     Console.print(screens.standing(plan, score, finished))
     if seat is :stand_in { break }
@@ -231,6 +234,7 @@ pub fn play(plan: Plan, side: Side, rival: Rival, seed: Int, weeks: Int) {
 
   if finished == 0 { return }
   Console.print("\n{screens.verdict(plan, side, score, finished)}")
+  if rival is :learner { Console.print(screens.skill_and_luck(split)) }
   if own_weeks > 0 {
     Console.print("\n{report_card.text(plan, habits, own_weeks)}")
   }

@@ -1,5 +1,6 @@
 import system { FakeStdin, FakeStdout }
 import ./fraction { Fraction }
+import ./model
 import ./timetable { Day }
 
 // Returns all that a day prints, for this input.
@@ -167,6 +168,45 @@ test "a seed's first week is the same against both rivals" (
   plan = Plan(Timetable.from_seed(seed))
   texts = Rival.all.map(rival => term_text(plan, side, rival, seed, 1, typed(moves)))
   expect play_by_play(texts[0]) == play_by_play(texts[1])
+}
+
+// The weeks that a term's text tells of.
+fn shown_weeks(text: Str) -> List<Week> {
+  text.split_text("--- Week").filter(part => not outcomes(part).is_empty()).map(part => {
+    var week = Week.new()
+    for line in outcomes(part) { week.play(shown_turn(line)) }
+    week
+  })
+}
+
+test "skill and luck are the model's, and add up to my margin over par, whenever I quit" (
+  seed: Int,
+  side: Side,
+  moves: List<Move>,
+) {
+  set_time_limit(120s)
+  plan = Plan(Timetable.from_seed(seed))
+  best = (plan.strategy(:teacher), plan.strategy(:class))
+  text = term_text(plan, side, :learner, seed, moves.size + 1, typed(moves))
+  weeks = shown_weeks(text)
+  var habits = Habits(side), total = Split()
+  for week in weeks {
+    computer = Computer(:learner, plan, habits)
+    chances = Map.of(rules.situations, today => (today, computer.mix(plan, today)))
+    split = skill.of_week(plan, computer, week)
+    expect (split.skill, split.luck)
+      == model.skill_and_luck(plan.timetable, best, side, chances, week.turns)
+    total = total.plus(split)
+    habits.record(week)
+  }
+
+  over_par = Fraction(shown_score(text).lead()).minus(plan.par().times(Fraction(weeks.size)))
+  expect total.skill.plus(total.luck) == side.gain(over_par)
+  if weeks.is_empty() {
+    expect not text.contains("Skill")
+  } else {
+    expect text.contains("{verdicts(text)[0]}\n{screens.skill_and_luck(total)}\n")
+  }
 }
 
 // The turns of a one-week term against the solver, and how much its verdict says that the player
