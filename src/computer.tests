@@ -84,6 +84,19 @@ test "the best mix averages par or better, whatever the learner has seen" (
   }
 }
 
+test "of two replies that are as good, the learner leans to the one that's listed first" {
+  // On Thursday with the accusation spent, these are the best mixes, so either reply gains 2.10.
+  plan = Plan(Timetable.from_seed(7))
+  thursday = Situation { day: :thursday, has_accusation: false }
+  weeks: List<Picks> = List.filled_by(10, at => {
+    picks: (u8, u8) = if at < 7 { (0, 0) } else { (3, 1) }
+    [(0, 2), (0, 0), (0, 0), picks, (0, 0)]
+  })
+
+  expect Computer(:learner, plan, habits_of(:class, weeks)).lean(thursday)?.reply == :test
+  expect Computer(:learner, plan, habits_of(:teacher, weeks)).lean(thursday)?.reply == :cram
+}
+
 test "a learner that's been baited can be beaten" {
   plan = Plan(Timetable.from_seed(7))
   best = model.highest_lead(plan.timetable, after_mondays(plan, 4).mixes(plan))

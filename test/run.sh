@@ -47,6 +47,18 @@ for side in teacher class; do
   [ "$(grep -cE 'The exam (comes|lands)|caught holding the papers' out)" = $weeks ]
   grep -q '^Grade: ' out
   draws_follow_chances $side < out
+
+  # The learner draws by the chances that it shows too. Skill and luck add up to the margin, to
+  # within their rounding.
+  "$PROGRAM" --side $side --weeks $weeks --seed 11 --rival learner < moves > out
+  [ "$(grep -cE 'The exam (comes|lands)|caught holding the papers' out)" = $weeks ]
+  grep -q '^Grade: ' out
+  grep -q 'leaned 4/5' out
+  draws_follow_chances $side < out
+  awk '
+    / par by / { margin = /missed/ ? -$NF : $NF + 0 }
+    /^Skill was worth / { gap = $4 + $NF - margin; lines++ }
+    END { exit !(lines == 1 && gap * gap < 0.011 * 0.011) }' out
 done
 
 # A long term that's left in its last week counts every week, and the rest of the input is unread.
