@@ -3,6 +3,7 @@ import random { Rng }
 import ./habits { Habits }
 import ./mix { Mix }
 import ./plan { Plan }
+import ./ratio { Ratio }
 import ./rules { Move, Side, Situation }
 
 pub type Rival = solver | learner
@@ -21,9 +22,23 @@ pub type Computer {
   pub readonly side: Side,
   leans: Map<Situation, Lean>,
 }
+  claim if @rival is :solver { @leans.is_empty() }
+
+// Whether it leans just where the situation has come up, and toward the report card's reply.
+spec fn is_learned(lean: Lean?, plan: Plan, habits: Habits, today: Situation) -> Bool {
+  habit = habits.seen(today) else return lean is none
+  lean is some(Lean { sightings, reply })
+    and sightings == habit.total
+    and habits.exploit(plan).replies.get(today) == reply
+}
 
 // The computer that faces a player with these habits.
 pub fn Computer.new(rival: Rival, plan: Plan, habits: Habits) -> Computer uses nothing {
+  claim result.rival == rival and result.side == habits.side.rival()
+  claim if rival is :learner {
+    every today in rules.situations { is_learned(result.lean(today), plan, habits, today) }
+  }
+
   leans = match rival {
     :solver => Map<Situation, Lean>()
     :learner => study(plan, habits)
@@ -33,9 +48,17 @@ pub fn Computer.new(rival: Rival, plan: Plan, habits: Habits) -> Computer uses n
 }
 
 fn study(plan: Plan, habits: Habits) -> Map<Situation, Lean> {
+  claim every today in rules.situations { is_learned(result.get(today), plan, habits, today) }
+
   replies = habits.exploit(plan).replies
   var leans = Map<Situation, Lean>()
-  for today in rules.situations {
+  for at, today in rules.situations {
+    invariant every done in rules.situations[..at] {
+      is_learned(leans.get(done), plan, habits, done)
+    }
+
+    invariant every later in rules.situations[at..] { not leans.has(later) }
+
     habit = habits.seen(today) else continue
     leans[today] = Lean { sightings: habit.total, reply: replies[today] }
   }
@@ -48,6 +71,21 @@ pub fn Computer.lean(self, today: Situation) -> Lean? { @leans.get(today) }
 
 // Its real chances for `today.moves(side)`.
 pub fn Computer.mix(self, plan: Plan, today: Situation) -> Mix {
+  claim if @rival is :solver or @lean(today) is none { result == plan.mix(today, @side) }
+
+  // A lean is a fifth for each sighting, up to four. It's taken from every move in proportion, and
+  // given to the reply.
+  claim if @lean(today) is some(lean) {
+    usual = plan.mix(today, @side)
+    share = Ratio { top: min(lean.sightings, 4), bottom: 5 }
+    result.weights.size == usual.weights.size and every at, weight in usual.weights {
+      kept = Ratio { top: weight, bottom: usual.total }.times(ratio.whole(1).plus(share.negated()))
+      Ratio { top: result.weights[at], bottom: result.total }.equals(
+        if today.moves(@side).get(at) == lean.reply { kept.plus(share) } else { kept }
+      )
+    }
+  }
+
   best = plan.mix(today, @side)
   lean = @lean(today) else return best
   favorite = today.moves(@side).find(lean.reply) else panic("a reply is an allowed move")

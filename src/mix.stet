@@ -35,11 +35,24 @@ pub fn Mix.chance(self, choice: Size) -> Fraction {
   Fraction(@weights[choice], @total)
 }
 
+proof fn scaling_scales_sum(weights: [Int], factor: Int) {
+  claim weights.map(weight => weight * factor).sum() == weights.sum() * factor
+
+  if weights.size > 0 { scaling_scales_sum(weights[..weights.size - 1], factor) }
+}
+
 // Moves `parts` out of `whole` of every choice's chance over to the favorite.
 pub fn Mix.leaning(self, favorite: Size, parts: Int, whole: Int) -> Mix {
   require favorite < @weights.size, 0 <= parts <= whole, whole > 0
+  claim result.total == @total * whole and result.weights.size == @weights.size
+  claim every choice, weight in @weights {
+    result.weights[choice]
+      == weight * (whole - parts) + if choice == favorite { @total * parts } else { 0 }
+  }
 
   var weights = @weights.map(weight => weight * (whole - parts))
+  proof scaling_scales_sum(@weights, whole - parts)
+  prove weights.sum() == @total * (whole - parts)
   weights[favorite] += @total * parts
   Mix { weights, total: @total * whole }
 }

@@ -171,6 +171,19 @@ spec fn is_term_so_far(timetable: Timetable, score: Score, weeks: Int) -> Bool {
     and score.class == calls.sum(call => week_points(timetable, call.result, :class))
 }
 
+// Whether these habits come of recording each week that's been played, and nothing else.
+spec fn are_habits_so_far(side: Side, habits: Habits) -> Bool {
+  Habits.record.calls.size == play_week.calls.size
+    and if Habits.record called {
+      last Habits.record(recorded, week) returned _
+        and identical(recorded, habits)
+        and last play_week returned played
+        and played == week
+    } else {
+      identical(habits, Habits(side))
+    }
+}
+
 spec fn week_points(timetable: Timetable, finished: Week?, side: Side) -> Int {
   week = finished else return 0
   rules.points(timetable, week.turns, side)
@@ -179,6 +192,15 @@ spec fn week_points(timetable: Timetable, finished: Week?, side: Side) -> Int {
 pub fn play(plan: Plan, side: Side, rival: Rival, seed: Int, weeks: Int) {
   claim before play_week(used, computer, _, _) {
     identical(used, plan) and computer.side == side.rival() and computer.rival == rival
+  }
+
+  // Each week's computer is made from the plan and the habits, and those hold each of the
+  // earlier weeks once.
+  claim before play_week(_, computer, _, _) {
+    last Computer.new(_, used, studied) returned made
+      and identical(made, computer)
+      and identical(used, plan)
+      and are_habits_so_far(side, studied)
   }
 
   // The standings and the verdict count each finished week once, and nothing else.
@@ -209,6 +231,7 @@ pub fn play(plan: Plan, side: Side, rival: Rival, seed: Int, weeks: Int) {
   for number in 1..=weeks {
     invariant finished == number - 1 and is_term_so_far(plan.timetable, score, finished)
     invariant seat is :player and is_player_still_here()
+    invariant are_habits_so_far(side, habits)
 
     Console.print("\n--- Week {number} of {weeks} ---")
 
