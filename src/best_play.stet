@@ -89,3 +89,34 @@ pub spec fn Matchup.lead_from(self, today: Situation) -> Ratio {
 }
 
 pub spec fn Matchup.lead(self) -> Ratio { @lead_from(rules.week_start) }
+
+// A week in which `side` draws by `strategy`, and its rival draws too, by `chances`.
+pub spec data Contest { timetable: Timetable, side: Side, strategy: Strategy, chances: Strategy }
+
+// Whether the rival has a chance for each of its moves, in every situation.
+pub spec fn Contest.is_complete(self) -> Bool {
+  every today in rules.situations {
+    @chances.get(today) is some(mix) and mix.weights.size == today.moves(@side.rival()).size
+  }
+}
+
+// The average lead for each move that could meet this side's mix.
+pub spec fn DayGame.average_leads(self, side: Side, mix: Mix) -> [Ratio] {
+  @today.moves(side.rival()).map(reply => @average_lead(mix, reply))
+}
+
+pub spec fn Contest.lead_from(self, today: Situation) -> Ratio {
+  decreases 4 - Int(today.day)
+
+  mix = @strategy.get(today) else return ratio.whole(0)
+  replies = @chances.get(today) else return ratio.whole(0)
+  var game = DayGame { timetable: @timetable, today }
+  if today.day.next is some(day) {
+    game.if_accused = @lead_from(Situation { day, has_accusation: false })
+    game.otherwise = @lead_from(Situation { ..today, day })
+  }
+
+  replies.mean(game.average_leads(@side, mix))
+}
+
+pub spec fn Contest.lead(self) -> Ratio { @lead_from(rules.week_start) }

@@ -71,6 +71,7 @@ pub fn Computer.lean(self, today: Situation) -> Lean? { @leans.get(today) }
 
 // Its real chances for `today.moves(side)`.
 pub fn Computer.mix(self, plan: Plan, today: Situation) -> Mix {
+  claim result.weights.size == today.moves(@side).size
   claim if @rival is :solver or @lean(today) is none { result == plan.mix(today, @side) }
 
   // A lean is a fifth for each sighting, up to four. It's taken from every move in proportion, and

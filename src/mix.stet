@@ -86,6 +86,20 @@ pub proof fn Mix.mean_of_negated(self, values: [Ratio]) {
   claim @mean(values.map(value => value.negated())) == @mean(values).negated()
 }
 
+pub proof fn Mix.mean_of_equals(self, values: [Ratio], each_one: Ratio) {
+  require values.size <= @weights.size, every value in values { value == each_one }
+  claim @mean(values)
+    .equals(Ratio { top: @weights[..values.size].sum(), bottom: @total }.times(each_one))
+
+  if values.size > 0 {
+    last = values.size - 1
+    before = Ratio { top: @weights[..last].sum(), bottom: @total }
+    share = Ratio { top: @weights[last], bottom: @total }.times(each_one)
+    @mean_of_equals(values[..last], each_one)
+    ratio.plus_keeps_equality(@mean(values[..last]), before.times(each_one), share, share)
+  }
+}
+
 // Takes a value for each choice, and weights them by their chances.
 pub fn Mix.average(self, values: [Fraction]) -> Fraction {
   require values.size == @weights.size

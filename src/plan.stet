@@ -1,6 +1,6 @@
 // The best way to play a timetable, found by solving each day's table from Friday back to Monday.
 import random { Rng }
-import ./best_play { DayGame, Matchup, Replies, day_game, is_as_good }
+import ./best_play { Contest, DayGame, Matchup, Replies, day_game, is_as_good }
 import ./fraction { Fraction }
 import ./mix { Mix }
 import ./rules { Move, Side, Situation, Turn }
@@ -129,7 +129,7 @@ pub fn Plan.mix(self, situation: Situation, side: Side) -> Mix {
 }
 
 pub fn Plan.strategy(self, side: Side) -> Strategy {
-  // These are the mixes that the computer draws from, and no replies to them beat par on average.
+  // These are the mixes that the solver draws from, and no replies to them beat par on average.
   claim every today in rules.situations { result.get(today) == @mix(today, side) }
   claim every replies: Replies {
     week = Matchup { timetable: @timetable, side, strategy: result, replies }
@@ -138,10 +138,19 @@ pub fn Plan.strategy(self, side: Side) -> Strategy {
     Matchup { timetable: @timetable, side, strategy: result, replies }.is_secured(@outlook)
   }
 
+  // Nor does a rival who draws, whatever its chances are. The learner is such a rival in each week.
+  claim every chances: Strategy {
+    week = Contest { timetable: @timetable, side, strategy: result, chances }
+    if week.is_complete() { is_as_good(side, week.lead(), @par().value()) }
+  } by {
+    week = Contest { timetable: @timetable, side, strategy: result, chances }
+    if week.is_complete() { week.is_secured(@outlook, rules.week_start) }
+  }
+
   Map.of(rules.situations, situation => (situation, @mix(situation, side)))
 }
 
-// The computer's move. It isn't told the other side's.
+// A move by the side's best mix. It isn't told the other side's.
 pub fn Plan.draw(self, situation: Situation, side: Side, edit dice: Rng) -> Move {
   claim result.side == side and situation.allows(result)
 

@@ -86,3 +86,78 @@ pub proof fn Matchup.is_reached(self, outlook: Outlook) {
   @week_meets(outlook, :teacher, rules.week_start)
   @week_meets(outlook, :class, rules.week_start)
 }
+
+// If every reply leaves this side at least as well off as `bound`, so does any mix of them.
+proof fn mean_meets(side: Side, mix: Mix, leads: [Ratio], bound: Ratio) {
+  require leads.size == mix.weights.size, every lead in leads { is_as_good(side, lead, bound) }
+  claim is_as_good(side, mix.mean(leads), bound)
+
+  bounds = leads.map(_ => bound)
+  mix.mean_of_equals(bounds, bound)
+  prove mix.mean(bounds).equals(bound)
+  if side is :teacher {
+    mix.mean_keeps_order(bounds, leads)
+    ratio.order_is_transitive(bound, mix.mean(bounds), mix.mean(leads))
+  } else {
+    mix.mean_keeps_order(leads, bounds)
+    ratio.order_is_transitive(mix.mean(leads), mix.mean(bounds), bound)
+  }
+}
+
+proof fn secured_day(
+  side: Side,
+  better: DayGame,
+  worse: DayGame,
+  mix: Mix,
+  replies: Mix,
+  lead: Ratio,
+) {
+  require better.improves_on(worse, side), worse.secures(side, mix, lead)
+  require replies.weights.size == better.today.moves(side.rival()).size
+  claim is_as_good(side, replies.mean(better.average_leads(side, mix)), lead)
+
+  prove every at, reply in better.today.moves(side.rival()) {
+    is_as_good(side, better.average_leads(side, mix)[at], lead)
+  } by {
+    better_day(side, better, worse, mix, reply)
+  }
+
+  mean_meets(side, replies, better.average_leads(side, mix), lead)
+}
+
+// Mixes that secure the outlook on each day also secure it against a rival who draws.
+pub proof fn Contest.is_secured(self, outlook: Outlook, today: Situation) {
+  require @is_complete(), rules.situations.has(today)
+  require every situation in rules.situations {
+    @strategy.get(situation) is some(mix)
+      and day_game(@timetable, situation, outlook).secures(@side, mix, expected(outlook, situation))
+  }
+
+  decreases 4 - Int(today.day)
+  claim is_as_good(@side, @lead_from(today), expected(outlook, today))
+
+  planned = day_game(@timetable, today, outlook)
+  if today.day.next is some(day) {
+    accused = Situation { day, has_accusation: false }
+    unaccused = Situation { ..today, day }
+    @is_secured(outlook, accused)
+    @is_secured(outlook, unaccused)
+    game = DayGame {
+      timetable: @timetable,
+      today,
+      if_accused: @lead_from(accused),
+      otherwise: @lead_from(unaccused),
+    }
+
+    secured_day(@side, game, planned, @strategy[today], @chances[today], expected(outlook, today))
+  } else {
+    secured_day(
+      @side,
+      planned,
+      planned,
+      @strategy[today],
+      @chances[today],
+      expected(outlook, today),
+    )
+  }
+}
