@@ -1,8 +1,9 @@
 // The best way to play a timetable, found by solving each day's table from Friday back to Monday.
 import random { Rng }
-import ./best_play { Contest, DayGame, Matchup, Replies, day_game, is_as_good }
+import ./best_play { Contest, DayGame, Matchup, Replies, day_game, expected, is_as_good }
 import ./fraction { Fraction }
 import ./mix { Mix }
+import ./ratio { Ratio }
 import ./rules { Move, Side, Situation, Turn }
 import ./solver { Payoffs, Solution }
 import ./timetable { Day, Timetable }
@@ -113,8 +114,17 @@ pub fn Plan.payoffs(self, situation: Situation) -> Payoffs {
   payoff_table(@timetable, situation, @outlook)
 }
 
+// What best play is worth from this morning on, or nothing once the week is over.
+pub spec fn Plan.to_come(self, morning: Situation?) -> Ratio {
+  today = morning else return ratio.whole(0)
+  expected(@outlook, today)
+}
+
 // The lead that a turn gains from today on, with best play after today.
 pub fn Plan.lead_of(self, today: Situation, turn: Turn) -> Fraction {
+  spec score = rules.score(@timetable, today.day, turn)
+  claim result.equals(ratio.whole(score.teacher - score.class).plus(@to_come(today.after(turn))))
+
   lead_from(@timetable, today, turn, @outlook)
 }
 
@@ -175,7 +185,11 @@ pub fn Plan.likeliest(self, situation: Situation, side: Side) -> Move {
   situation.moves(side)[at]
 }
 
-pub fn Plan.value(self, situation: Situation) -> Fraction { @solution(situation).value }
+pub fn Plan.value(self, situation: Situation) -> Fraction {
+  claim result.value() == @to_come(situation)
+
+  @solution(situation).value
+}
 
 // The teacher's average lead for a week, when both sides play their best.
 pub fn Plan.par(self) -> Fraction { @value(rules.week_start) }

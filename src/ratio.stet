@@ -11,6 +11,8 @@ pub spec fn Ratio.plus(self, other: Ratio) -> Ratio {
 
 pub spec fn Ratio.negated(self) -> Ratio { Ratio { top: -@top, bottom: @bottom } }
 
+pub spec fn Ratio.minus(self, other: Ratio) -> Ratio { @plus(other.negated()) }
+
 pub spec fn Ratio.times(self, other: Ratio) -> Ratio {
   Ratio { top: @top * other.top, bottom: @bottom * other.bottom }
 }
@@ -44,4 +46,22 @@ pub proof fn plus_keeps_equality(a: Ratio, b: Ratio, c: Ratio, d: Ratio) {
 pub proof fn times_keeps_equality(a: Ratio, b: Ratio, factor: Ratio) {
   require a.equals(b)
   claim a.times(factor).equals(b.times(factor))
+}
+
+pub proof fn equality_is_transitive(a: Ratio, b: Ratio, c: Ratio) {
+  require a.equals(b), b.equals(c)
+  claim a.equals(c)
+
+  order_is_transitive(a, b, c)
+  order_is_transitive(c, b, a)
+}
+
+// The step from a to b, plus the step from b to c, is the step from a to c.
+pub proof fn steps_add_up(first: Ratio, second: Ratio, a: Ratio, b: Ratio, c: Ratio) {
+  require first.equals(b.minus(a)), second.equals(c.minus(b))
+  claim first.plus(second).equals(c.minus(a))
+
+  plus_keeps_equality(first, b.minus(a), second, c.minus(b))
+  prove b.minus(a).plus(c.minus(b)).equals(c.minus(a))
+  equality_is_transitive(first.plus(second), b.minus(a).plus(c.minus(b)), c.minus(a))
 }

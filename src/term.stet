@@ -209,6 +209,12 @@ pub fn play(plan: Plan, side: Side, rival: Rival, seed: Int, weeks: Int) {
     identical(used, plan) and judged == side and is_term_so_far(plan.timetable, score, count)
   }
 
+  // Skill and luck add up to exactly the margin of the verdict that's just been given.
+  claim before screens.skill_and_luck(split) {
+    last screens.verdict(_, _, score, count) returned _
+      and split.explains(plan, side, score.teacher - score.class, count)
+  }
+
   // A week that was cut short by unreadable input can't be left out either: there's no verdict.
   claim before screens.verdict(_, _, _, _) { play_week never failed io.Error(_) }
 
@@ -228,10 +234,14 @@ pub fn play(plan: Plan, side: Side, rival: Rival, seed: Int, weeks: Int) {
 
   var score = Score {}, habits = Habits(side), finished = 0, own_weeks = 0, seat = Seat.player
   var split = Split()
+  proof skill.no_weeks_add_up(split, plan, side)
   for number in 1..=weeks {
     invariant finished == number - 1 and is_term_so_far(plan.timetable, score, finished)
     invariant seat is :player and is_player_still_here()
     invariant are_habits_so_far(side, habits)
+    invariant if rival is :learner {
+      split.explains(plan, side, score.teacher - score.class, finished)
+    }
 
     Console.print("\n--- Week {number} of {weeks} ---")
 
@@ -244,8 +254,23 @@ pub fn play(plan: Plan, side: Side, rival: Rival, seed: Int, weeks: Int) {
       break
     }
 
+    if rival is :learner {
+      spec earlier = split
+      latest = skill.of_week(plan, computer, week)
+      split = split.plus(latest)
+      proof skill.weeks_add_up(
+        earlier,
+        latest,
+        split,
+        plan,
+        side,
+        score.teacher - score.class,
+        finished,
+        skill.lead_of(plan, week.turns),
+      )
+    }
+
     score = score.plus(week.score(plan.timetable))
-    if rival is :learner { split = split.plus(skill.of_week(plan, computer, week)) }
     finished = number
     Console.print(screens.standing(plan, score, finished))
     if seat is :stand_in { break }
