@@ -52,7 +52,6 @@ pub fn Mix.leaning(self, favorite: Size, parts: Int, whole: Int) -> Mix {
 
   var weights = @weights.map(weight => weight * (whole - parts))
   proof scaling_scales_sum(@weights, whole - parts)
-  prove weights.sum() == @total * (whole - parts)
   weights[favorite] += @total * parts
   Mix { weights, total: @total * whole }
 }
@@ -93,10 +92,7 @@ pub proof fn Mix.mean_of_equals(self, values: [Ratio], each_one: Ratio) {
 
   if values.size > 0 {
     last = values.size - 1
-    before = Ratio { top: @weights[..last].sum(), bottom: @total }
-    share = Ratio { top: @weights[last], bottom: @total }.times(each_one)
     @mean_of_equals(values[..last], each_one)
-    ratio.plus_keeps_equality(@mean(values[..last]), before.times(each_one), share, share)
   }
 }
 

@@ -51,9 +51,6 @@ pub proof fn times_keeps_equality(a: Ratio, b: Ratio, factor: Ratio) {
 pub proof fn equality_is_transitive(a: Ratio, b: Ratio, c: Ratio) {
   require a.equals(b), b.equals(c)
   claim a.equals(c)
-
-  order_is_transitive(a, b, c)
-  order_is_transitive(c, b, a)
 }
 
 // The step from a to b, plus the step from b to c, is the step from a to c.
@@ -63,5 +60,4 @@ pub proof fn steps_add_up(first: Ratio, second: Ratio, a: Ratio, b: Ratio, c: Ra
 
   plus_keeps_equality(first, b.minus(a), second, c.minus(b))
   prove b.minus(a).plus(c.minus(b)).equals(c.minus(a))
-  equality_is_transitive(first.plus(second), b.minus(a).plus(c.minus(b)), c.minus(a))
 }

@@ -68,7 +68,6 @@ pub fn of_week(plan: Plan, computer: Computer, week: Week) -> Split {
   spec player = computer.side.rival()
   spec par = plan.to_come(rules.week_start)
   var total = Split(), replay = Week.new()
-  proof nothing_is_no_margin(total, player, ratio.whole(0).plus(par), par)
   for at, turn in week.turns {
     // So far, they add up to how far the week's outlook has moved from par.
     invariant replay.turns == week.turns[..at]

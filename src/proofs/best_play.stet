@@ -97,10 +97,8 @@ proof fn mean_meets(side: Side, mix: Mix, leads: [Ratio], bound: Ratio) {
   prove mix.mean(bounds).equals(bound)
   if side is :teacher {
     mix.mean_keeps_order(bounds, leads)
-    ratio.order_is_transitive(bound, mix.mean(bounds), mix.mean(leads))
   } else {
     mix.mean_keeps_order(leads, bounds)
-    ratio.order_is_transitive(mix.mean(leads), mix.mean(bounds), bound)
   }
 }
 

@@ -9,7 +9,6 @@ proof fn sums_regroup(one: Split, other: Split, total: Split) {
   skill = one.skill.value().plus(other.skill.value())
   luck = one.luck.value().plus(other.luck.value())
   ratio.plus_keeps_equality(total.skill.value(), skill, total.luck.value(), luck)
-  prove skill.plus(luck) == one.sum().plus(other.sum())
 }
 
 // Skill is the step from the day's value to the average, and luck the step from there to the entry.
@@ -27,7 +26,6 @@ proof fn average_cancels(
   claim split.is_margin(side, entry, value)
 
   margins_add_up(side, split.skill.value(), split.luck.value(), value, average, made)
-  ratio.plus_keeps_equality(made, entry, value.negated(), value.negated())
   ratio.equality_is_transitive(split.sum(), margin(side, made, value), margin(side, entry, value))
 }
 
@@ -40,11 +38,6 @@ proof fn margins_add_up(side: Side, first: Ratio, second: Ratio, a: Ratio, b: Ra
   } else {
     ratio.steps_add_up(second, first, c, b, a)
   }
-}
-
-proof fn nothing_is_no_margin(split: Split, side: Side, lead: Ratio, par: Ratio) {
-  require split.sum().equals(ratio.whole(0)), lead.equals(par)
-  claim split.is_margin(side, lead, par)
 }
 
 // Before the day, the teacher had `lead` and could expect `value` more. It scored `points`, and
@@ -67,21 +60,12 @@ proof fn days_add_up(
 
   before = ratio.whole(lead).plus(value)
   after = ratio.whole(lead + points).plus(rest)
-  prove margin(side, ratio.whole(points).plus(rest), value) == margin(side, after, before)
   margins_add_up(side, earlier.sum(), day.sum(), par, before, after)
-  ratio.equality_is_transitive(total.sum(), earlier.sum().plus(day.sum()), margin(side, after, par))
 }
 
 pub proof fn no_weeks_add_up(split: Split, plan: Plan, side: Side) {
   require split.sum().equals(ratio.whole(0))
   claim split.explains(plan, side, 0, 0)
-
-  nothing_is_no_margin(
-    split,
-    side,
-    ratio.whole(0),
-    plan.to_come(rules.week_start).times(ratio.whole(0)),
-  )
 }
 
 pub proof fn weeks_add_up(
@@ -104,6 +88,4 @@ pub proof fn weeks_add_up(
   after = margin(side, ratio.whole(lead + points), par.times(ratio.whole(weeks + 1)))
   ratio.plus_keeps_equality(earlier.sum(), before, week.sum(), latest)
   prove before.plus(latest).equals(after)
-  ratio.equality_is_transitive(earlier.sum().plus(week.sum()), before.plus(latest), after)
-  ratio.equality_is_transitive(total.sum(), earlier.sum().plus(week.sum()), after)
 }
