@@ -23,6 +23,9 @@ None.
 9. The learner's chances depend only on the timetable and my earlier, finished weeks.
 10. If I play the best mix, I average par or better against the learner.
 11. Before rounding, skill and luck add up exactly to my margin over par.
+12. A move that I repeat with an empty line counts just as if I had typed it: in the points, the
+    verdict, skill and luck, the report card and what the learner learns.
+13. The end of the input is never taken for an empty line.
 
 ## Other rules that a player would notice
 - A term keeps one timetable, with no subject twice, so that habits can show from week to week.
@@ -31,6 +34,12 @@ None.
 - The seed is only shown at the end, since it gives away the computer's draws. A fresh one has 15
   digits, so that it can't be found by trying each against the timetable.
 - Answers may be in any case, and any start of a word will do. A wrong one is asked again.
+- An empty line has nothing but spaces or tabs. At a move's question it repeats the latest move that
+  I made in this term, and says so. Before my first move, and at the question of sides, it's a wrong
+  answer. Advice, wrong answers and Friday don't change my last move.
+- An empty line can't repeat an accusation in the same week (rule 3). It's refused in the same words
+  as typing `accuse`, and the accusation stays my last move, so it can be repeated in a new week.
+- A last line with no line ending is still an answer, even if it's only spaces or tabs.
 - The end of the input is the same as `quit`. Nothing is read after either, and the exit status is
   0. Input that can't be read exits with 1 and gives no verdict, and a wrong option exits with 2.
 - The stand-in goes by the exact chances, and of two moves that are as likely, takes the one that
