@@ -9,15 +9,21 @@ import ./screens
 // The player typed "quit", or the input ended.
 pub data Quit {}
 
-// Any start of a word will do for it, since no two that are offered together share a first letter.
-fn means(answer: Str, word: Str) -> Bool { not answer.is_empty() and word.starts_with(answer) }
+// An empty line may have spaces or tabs. Any other is trimmed, and put in lower case.
+type Answer = empty_line | typed(Text)
 
-fn ask(question: Str) -> Text {
+// Any start of a word will do for it, since no two that are offered together share a first letter.
+fn means(answer: Answer, word: Str) -> Bool {
+  answer is :typed(start) and not start.is_empty() and word.starts_with(start)
+}
+
+fn ask(question: Str) -> Answer {
   Console.print(question)
 
   // Unlike a buffered reader, this never takes in a later day's answer early.
   line = io.read_stdin_line(system.no_limit) else fail Quit {}
-  answer = line.utf8_lossy().trim().lower_ascii()
+  if line.all(byte => byte is ' ' | '\t') { return :empty_line }
+  answer = Answer.typed(line.utf8_lossy().trim().lower_ascii())
   if means(answer, "quit") { fail Quit {} }
   answer
 }
@@ -30,14 +36,22 @@ pub fn ask_side() -> Side {
   }
 }
 
-pub fn ask_move(plan: Plan, today: Situation, side: Side, rival: Rival) -> Move {
+fn means_move(answer: Answer, move: Move, last_move: Move?) -> Bool {
+  if answer is :empty_line { move == last_move } else { means(answer, move.name) }
+}
+
+// An empty line stands for `last_move`, and is refused wherever typing that would be.
+pub fn ask_move(plan: Plan, today: Situation, side: Side, rival: Rival, last_move: Move?) -> Move {
   claim if succeeds { result.side == side and today.allows(result) }
 
   choices = screens.either(today.moves(side))
   loop {
     answer = ask("  Do you {choices}?")
-    match Move.all.first_where(move => move.side == side and means(answer, move.name)) {
-      some(move) if today.allows(move) => return move
+    match Move.all.first_where(move => move.side == side and means_move(answer, move, last_move)) {
+      some(move) if today.allows(move) => {
+        if answer is :empty_line { Console.print("  You choose to {move.name} again.") }
+        return move
+      }
       some(:accuse) => Console.print("  You've spent this week's accusation.")
       _ if means(answer, "odds") => Console.print(screens.odds(plan, today, rival))
       _ if means(answer, "key") => Console.print(screens.answer_key(plan))

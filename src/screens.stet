@@ -24,6 +24,7 @@ pub const rules_text = """
   finish above it as the teacher, or below it as the class.
   Type a move or its first letter. You can also type odds (today's payoff
   table), key (the whole week's best mixes), help or quit.
+  An empty line plays your last move again.
   """
 
 pub const learner_notice =

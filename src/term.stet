@@ -11,8 +11,9 @@ import ./screens
 import ./skill { Split }
 import ./timetable { Timetable }
 
-// Who makes the moves for the player's side.
-type Seat = player | stand_in
+// Who makes the moves for the player's side. The player has no last move until their first of the
+// term.
+type Seat = player(last_move: Move?) | stand_in
 
 fn stand_in_move(plan: Plan, side: Side, today: Situation) -> Move {
   move = plan.likeliest(today, side)
@@ -33,7 +34,7 @@ fn take_move(plan: Plan, side: Side, rival: Rival, today: Situation, edit seat: 
   // The move is the player's answer, or else one that depends only on the plan and the day.
   claim if succeeds and today.day is not :friday {
     match seat {
-      :player => last player.ask_move returned move and move == result
+      :player(_) => last player.ask_move returned move and move == result
       :stand_in => result == plan.likeliest(today, side)
     }
   }
@@ -41,13 +42,16 @@ fn take_move(plan: Plan, side: Side, rival: Rival, today: Situation, edit seat: 
   Console.print(screens.morning(plan.timetable, today.day, side.rival()))
   moves = today.moves(side)
   if moves.size == 1 { return moves[0] }
-  if seat is :stand_in { return stand_in_move(plan, side, today) }
-  player.ask_move(plan, today, side, rival) catch player.Quit(quit) {
+  :player(last_move) = seat else return stand_in_move(plan, side, today)
+  move = player.ask_move(plan, today, side, rival, last_move) catch player.Quit(quit) {
     if today.day is :monday { fail quit }  // The week hasn't begun, so there's nothing to finish.
     Console.print("  You leave, and a stand-in finishes the week.")
     seat = :stand_in
-    stand_in_move(plan, side, today)
+    return stand_in_move(plan, side, today)
   }
+
+  seat = :player(move)
+  move
 }
 
 fn show_turn(plan: Plan, computer: Computer, today: Situation, turn: Turn) {
@@ -150,12 +154,12 @@ fn play_week(plan: Plan, computer: Computer, edit seat: Seat, edit dice: Rng) ->
   claim never uses Console except [play_day]
 
   // The player is asked until they leave, and the stand-in only moves after that.
-  claim before io.read_stdin_line(_) { old seat is :player and player.ask_move never failed }
-  claim if succeeds and seat is :player { is_player_still_here() }
+  claim before io.read_stdin_line(_) { old seat is :player(_) and player.ask_move never failed }
+  claim if succeeds and seat is :player(_) { is_player_still_here() }
 
   var week = Week.new()
   while week.today is some(today) {
-    invariant if seat is :player { old seat is :player and is_player_still_here() }
+    invariant if seat is :player(_) { old seat is :player(_) and is_player_still_here() }
 
     week.play(play_day(plan, computer, today, edit seat, edit dice))
   }
@@ -232,12 +236,12 @@ pub fn play(plan: Plan, side: Side, rival: Rival, seed: Int, weeks: Int) {
   // counted after the verdict belong to the computers that the player is graded against.
   claim before Habits.record(_, _) { stand_in_move never called or screens.verdict returned _ }
 
-  var score = Score {}, habits = Habits(side), finished = 0, own_weeks = 0, seat = Seat.player
+  var score = Score {}, habits = Habits(side), finished = 0, own_weeks = 0, seat = Seat.player(none)
   var split = Split()
   proof skill.no_weeks_add_up(split, plan, side)
   for number in 1..=weeks {
     invariant finished == number - 1 and is_term_so_far(plan.timetable, score, finished)
-    invariant seat is :player and is_player_still_here()
+    invariant seat is :player(_) and is_player_still_here()
     invariant are_habits_so_far(side, habits)
     invariant if rival is :learner {
       split.explains(plan, side, score.teacher - score.class, finished)

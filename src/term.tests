@@ -6,7 +6,7 @@ import ./timetable { Day }
 // Returns all that a day prints, for this input.
 fn day_text(plan: Plan, computer: Computer, today: Situation, seed: Int, input: Str) -> Text {
   with Stdin = FakeStdin.new(input), Stdout, Console = FakeStdout.new() {
-    var dice = random.new(seed), seat = Seat.player
+    var dice = random.new(seed), seat = Seat.player(none)
     _ = play_day(plan, computer, today, edit seat, edit dice) catch player.Quit(_) {}
     Stdout.out.utf8_lossy()
   }
