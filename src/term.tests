@@ -287,3 +287,49 @@ test "no way of playing a week beats par on average against the solver, whenever
   plan = Plan(Timetable.from_seed(each(3, 7, 21, 50)))
   expect best_margin(plan, each(Side.all), Week.new()).decimal() == "0.00"
 }
+
+// What may be entered at a move's question, short of quitting.
+type Entry = move(Move) | enter | spaces | odds | nonsense
+
+table entry_line(entry: Entry) -> Text {
+  :move(move) => "{move.name}\n"
+  :enter      => "\n"
+  :spaces     => " \t \n"
+  :odds       => "odds\n"
+  :nonsense   => "again\n"
+}
+
+test "a term with empty lines is the one in which I type my latest move in place of each" (
+  seed: Int,
+  side: Side,
+  rival: Rival,
+  entries: List<Entry>,
+) {
+  set_time_limit(120s)
+  plan = Plan(Timetable.from_seed(seed))
+  weeks = entries.size + 1  // So the input ends before the term does.
+  text = term_text(plan, side, rival, seed, weeks, entries.map(entry_line).join(""))
+
+  // Each question takes one entry, and the reply to it shows whether that made a move.
+  replies = text.split_text("  Do you ").list()[1..].map(part => part.lines()[1..].join("\n"))
+  expect replies.size == entries.size + 1
+  var latest: Move? = none, typed_out = ""
+  for at, entry in entries {
+    is_empty = entry is :enter | :spaces
+    typed_out.add(
+      entry_line(if is_empty { latest.map(move => Entry.move(move)) else :nonsense } else { entry })
+    )
+    outcome = outcomes(replies[at]).first() else {
+      expect not replies[at].contains("You choose")
+      continue
+    }
+
+    made = shown_turn(outcome).move_of(side)
+    said = if is_empty { "  You choose to {made.name} again.\n" } else { "" }
+    expect replies[at].starts_with(said + outcome)
+    latest = made
+  }
+
+  expect text.lines().filter(line => not line.starts_with("  You choose to "))
+    == term_text(plan, side, rival, seed, weeks, typed_out + "quit\n").lines()
+}

@@ -76,6 +76,17 @@ grep -q "^  Monday  *test $((weeks - 1))  " out
 grep -q 'Type test or wait' out
 grep -q '^After 1 week' out
 
+# A long term of empty lines, one of them a megabyte of spaces, is the same as one that's typed. The
+# input ends a week before the term would, and that isn't taken for one more empty line.
+for rival in solver learner; do
+  { echo t; head -c 1000000 /dev/zero | tr '\0' ' '; yes '' | head -n $((weeks - 2)); } > moves
+  "$PROGRAM" --side teacher --weeks $weeks --seed 11 --rival $rival < moves > out
+  [ "$(grep -c '^  You choose to test again[.]$' out)" = $((weeks - 2)) ]
+  yes t | head -n $((weeks - 1)) > moves
+  "$PROGRAM" --side teacher --weeks $weeks --seed 11 --rival $rival < moves > typed
+  grep -v '^  You choose to ' out | cmp - typed
+done
+
 # Input that can't be read is an error, and isn't taken for quitting.
 code=0
 "$PROGRAM" < . > out 2> err || code=$?
