@@ -17,6 +17,10 @@ fn means(answer: Answer, word: Str) -> Bool {
   answer is :typed(start) and not start.is_empty() and word.starts_with(start)
 }
 
+spec fn is_empty_line(line: [u8]?) -> Bool {
+  line is some(bytes) and every byte in bytes { byte == ' ' or byte == '\t' }
+}
+
 fn ask(question: Str) -> Answer {
   Console.print(question)
 
@@ -43,6 +47,20 @@ fn means_move(answer: Answer, move: Move, last_move: Move?) -> Bool {
 // An empty line stands for `last_move`, and is refused wherever typing that would be.
 pub fn ask_move(plan: Plan, today: Situation, side: Side, rival: Rival, last_move: Move?) -> Move {
   claim if succeeds { result.side == side and today.allows(result) }
+
+  // The end of the input is quitting, and never a move.
+  claim if io.read_stdin_line returned none { fails Quit }
+
+  // An empty line can make no move but the last one, and does make that if it's allowed today.
+  claim if succeeds {
+    last io.read_stdin_line returned line and if is_empty_line(line) { result == last_move }
+  }
+
+  claim if last_move is some(move) and move.side == side and today.allows(move) {
+    after io.read_stdin_line(_) returned line {
+      if is_empty_line(line) { succeeds and io.read_stdin_line never called }
+    }
+  }
 
   choices = screens.either(today.moves(side))
   loop {

@@ -21,6 +21,15 @@ fn stand_in_move(plan: Plan, side: Side, today: Situation) -> Move {
   move
 }
 
+// Whether the seat holds the player's latest move, or is still as it began if they've made none.
+spec fn has_latest_move(seat: Seat, at_first: Seat) -> Bool {
+  if player.ask_move called {
+    last player.ask_move returned move and seat == :player(move)
+  } else {
+    seat == at_first
+  }
+}
+
 // All that the player or the stand-in sees and does while the computer's choice is sealed. It
 // mustn't be given that choice, the dice or the learner's leans.
 fn take_move(plan: Plan, side: Side, rival: Rival, today: Situation, edit seat: Seat) -> Move {
@@ -157,9 +166,17 @@ fn play_week(plan: Plan, computer: Computer, edit seat: Seat, edit dice: Rng) ->
   claim before io.read_stdin_line(_) { old seat is :player(_) and player.ask_move never failed }
   claim if succeeds and seat is :player(_) { is_player_still_here() }
 
+  // The player's last move is carried from day to day, and out of the week.
+  claim before player.ask_move(_, _, _, _, last_move) {
+    has_latest_move(:player(last_move), old seat)
+  }
+
+  claim if succeeds and seat is :player(_) { has_latest_move(seat, old seat) }
+
   var week = Week.new()
   while week.today is some(today) {
     invariant if seat is :player(_) { old seat is :player(_) and is_player_still_here() }
+    invariant if seat is :player(_) { has_latest_move(seat, old seat) }
 
     week.play(play_day(plan, computer, today, edit seat, edit dice))
   }
@@ -232,6 +249,11 @@ pub fn play(plan: Plan, side: Side, rival: Rival, seed: Int, weeks: Int) {
   // Nothing is read once the player has left.
   claim before io.read_stdin_line(_) { player.ask_move never failed }
 
+  // An empty line stands for the latest move that the player has made in this term, if any.
+  claim before player.ask_move(_, _, _, _, last_move) {
+    has_latest_move(:player(last_move), :player(none))
+  }
+
   // No week that the stand-in played in is counted among the player's habits. Those that are
   // counted after the verdict belong to the computers that the player is graded against.
   claim before Habits.record(_, _) { stand_in_move never called or screens.verdict returned _ }
@@ -242,6 +264,7 @@ pub fn play(plan: Plan, side: Side, rival: Rival, seed: Int, weeks: Int) {
   for number in 1..=weeks {
     invariant finished == number - 1 and is_term_so_far(plan.timetable, score, finished)
     invariant seat is :player(_) and is_player_still_here()
+    invariant has_latest_move(seat, :player(none))
     invariant are_habits_so_far(side, habits)
     invariant if rival is :learner {
       split.explains(plan, side, score.teacher - score.class, finished)
