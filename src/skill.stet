@@ -32,6 +32,8 @@ pub fn Split.plus(self, other: Split) -> Split {
   claim result.sum().equals(@sum().plus(other.sum()))
 
   total = Split { skill: @skill.plus(other.skill), luck: @luck.plus(other.luck) }
+
+  // Adding the skills and the lucks apart comes to the same as adding the two sums.
   proof sums_regroup(self, other, total)
   total
 }
