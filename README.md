@@ -28,6 +28,9 @@ Type a move or its first letter, or `odds` (today's payoff table and its solutio
 against it on average, even if you know its chances and choose when to quit, so a win takes some
 luck. A good grade takes being hard to read.
 
+Press Enter on an empty line to play your last move again, even if you made it in an earlier week.
+It counts as if you had typed it, so it can't accuse twice in one week.
+
 If you quit at a Monday's question, that week hasn't begun, and doesn't count. On a later day, a
 stand-in finishes the week with the likeliest moves of your side's best mix, and then the term is
 over. That week counts in the verdict, but the report card only covers those that you played out.
@@ -65,6 +68,9 @@ The proofs are about calls that return, so they don't rule out a crash.
   rounding. How the margin is divided between them is only tested.
 - From the start of a day until your side has moved, all that's printed comes from code that's given
   neither the computer's choice, its dice nor its leans.
+- At a move's question, a line of nothing but spaces or tabs plays the latest move that you made in
+  this term, if that's allowed today, and never any other. The end of the input there is quitting,
+  and never makes a move for you.
 - The stand-in only plays once you've quit, and no answer is read after that. Its move is the
   likeliest of the day's best mix, or the earlier of two such, whatever the computer has sealed.
   No week that it played in is counted among your habits.
@@ -92,6 +98,8 @@ defines the average, and src/ratio.stet the arithmetic.
 - Skill and luck, each against a model that plays the week forward.
 - That the learner takes the earlier of two replies that are as good, and that a seed's first week
   has the same moves against both rivals.
+- That a term with repeated moves prints the same as one where they're typed, down to the learner's
+  leans, skill and luck and the report card, apart from the lines that say they were repeated.
 - That the stand-in's week reads as if you had typed its moves, and leaves the report card as it was.
 - The words and numbers that are printed, apart from which verdict it is. The chances that are shown
   after a turn are proved to be made from the mix that the computer drew by, and their text is
@@ -100,4 +108,4 @@ defines the average, and src/ratio.stet the arithmetic.
 - That the dice move on after each draw, so that one day's choice doesn't give away the next.
 - The key's chances for the exam's day, against a model that plays the week forward.
 - That fractions are in lowest terms, and which way a half is rounded.
-- Reading your answers, each habit's cost, the biggest tell and the grades.
+- Reading your other answers, each habit's cost, the biggest tell and the grades.
