@@ -46,45 +46,50 @@ After the verdict, your margin over par is split in two. *Skill* is what your mo
 against the learner's real chances, compared with best play. *Luck* is what its draws added.
 
 ## How sure it is
-The proofs are about calls that return, so they don't rule out a crash.
+The proofs don't rule out a crash, and don't cover ending the program with Ctrl-C, which gives no
+verdict. To *quit* is to type `quit` or to end the input.
+
+Several of the rules below rely on three jobs that are only tested: reading the options and the
+words that you type, counting your habits, and putting the results into words and numbers.
 
 **Proved**
 - Once a day of a week has been played, that week is finished and is in the verdict, whenever you
-  quit. Only input that can't be read stops it, and then there's no verdict at all.
+  quit. If the input can't be read, there's no verdict at all.
 - A finished week has exactly one exam, on Friday at the latest, and at most one accusation.
 - Every turn scores what the table above says, so an expected exam scores nothing for the teacher.
   The totals behind the standings and the verdict count each day of each finished week once.
 - The verdict is a win, a draw or a loss by the rule above, for the side that you played.
-- Adding, subtracting, multiplying, dividing and comparing fractions give the exact answers.
+- Adding, subtracting, multiplying and dividing fractions are exact, and so is finding the larger.
 - The chances in a mix are exact fractions, never negative, that add up to one. A draw takes one
   ticket from the random generator, and each choice holds exactly its share of the tickets.
-- Each day, the computer draws once, before your move is read, by its chances for that day and its
-  own side. The day's turn has the move that it drew and yours or the stand-in's, and both are
-  allowed that day.
-- The solver's chances are the solved mix. The learner's are that mix, leaned as above. They're
-  worked out before the week from nothing but the solved timetable and your habits, once the week
-  before has been recorded, and stay the same all week, even against the stand-in.
-- Against the learner, the skill and luck that follow a verdict add up to exactly its margin, before
-  rounding. How the margin is divided between them is only tested.
-- From the start of a day until your side has moved, all that's printed comes from code that's given
-  neither the computer's choice, its dice nor its leans.
-- At a move's question, a line of nothing but spaces or tabs plays the latest move that you made in
-  this term, if that's allowed today, and never any other. The end of the input there is quitting,
-  and never makes a move for you.
-- The stand-in only plays once you've quit, and no answer is read after that. Its move is the
-  likeliest of the day's best mix, or the earlier of two such, whatever the computer has sealed.
-  No week that it played in is counted among your habits.
-- Against the solved mixes, on either side, no choice of a reply for each situation beats par over
-  an average week. Nor does a rival that draws by any chances at all, so the best mix averages par
-  or better in each week against the learner. Both rest on the check below.
-- Given the mixes that stand for your habits, the report card's replies reach the average lead that
-  it works out, and no other replies do better. Counting your habits is only tested.
+- Each day, the computer draws its move once, by its chances for that day, before your move is read.
+  The turn is played with that move and your side's, and both are allowed that day. The chances that
+  you're shown afterward come from the mix that it drew by.
+- The solver's chances are the best mix. The learner's are that mix, leaned as above. They depend
+  only on the timetable and your habits in earlier weeks, and are fixed before the week begins.
+- Against the learner, skill and luck add up to exactly the verdict's margin, before rounding.
+- From the start of a day until your side has moved, all that's printed comes from code that isn't
+  given the computer's choice, its dice or its leans.
+- At a move's question, a line of nothing but spaces or tabs plays your latest move of the term, if
+  that's allowed today, and never any other. That includes a last line with no line ending. Once
+  there's nothing left to read, you quit, and no move is repeated.
+- The stand-in only plays once you've quit, and no answer is read after that. It makes the likeliest
+  move of the day's best mix, whatever the computer has sealed. In a tie, it takes the one that the
+  question lists first.
+- Over an average week, the best mix gets par or better, on either side, whatever chances its
+  opponent has for each situation. So you can't beat par on average against the solver, and the
+  learner can't against your best mix. This rests on the check below.
+- If you drew each move at random, as often as your habits say, the report card's replies would
+  average the lead that it gives, and no other replies would do better.
 
-The last two speak of a rival whose reply or chances depend on the day and on whether the accusation
-is spent. One that remembers more or hands over to the stand-in is in effect choosing among those,
-and so is one that tosses coins against your habits, but that step isn't proved. Nor is the step
-from one week to a term, which you may stop on a Monday of your choosing. src/best_play.stet
-defines the average, and src/ratio.stet the arithmetic.
+In the last two, a *situation* is a day and whether the accusation is spent, and each side's play
+depends on nothing else. That leaves two gaps:
+- Against the best mix, it's also no help to remember more, to hand over to the stand-in or to
+  choose when to end the term. That isn't proved, and the tests only try it within one week.
+- Your own moves may follow a pattern, such as always cramming on Wednesday after cramming on
+  Tuesday. The report card doesn't see that, and a rival who did could gain more than the card says.
+
+src/best_play.stet defines the average, and src/ratio.stet the arithmetic.
 
 **Checked each time that a table is solved**
 - Neither side can do better than the table's value against the other's mix. It's proved that the
@@ -92,20 +97,19 @@ defines the average, and src/ratio.stet the arithmetic.
   shows that it does for all 215,040 timetables.
 
 **Only tested**
+- That the stand-in's week is left off the report card, and otherwise reads as if you had typed its
+  moves.
 - That a player who remembers the week and may quit at any question averages par at best against
   the solver. Every such way to play a week is tried against the game itself, on both sides of four
   timetables.
-- Skill and luck, each against a model that plays the week forward.
+- How the margin is divided into skill and luck, against a model that plays the week forward.
 - That the learner takes the earlier of two replies that are as good, and that a seed's first week
   has the same moves against both rivals.
 - That a term with repeated moves prints the same as one where they're typed, down to the learner's
   leans, skill and luck and the report card, apart from the lines that say they were repeated.
-- That the stand-in's week reads as if you had typed its moves, and leaves the report card as it was.
-- The words and numbers that are printed, apart from which verdict it is. The chances that are shown
-  after a turn are proved to be made from the mix that the computer drew by, and their text is
-  tested against the moves that each rival makes in terms of 20,000 weeks.
+- That each rival makes its moves as often as the printed chances say, in terms of 20,000 weeks.
 - That nothing printed outside a day, such as the seed, gives a choice away.
 - That the dice move on after each draw, so that one day's choice doesn't give away the next.
 - The key's chances for the exam's day, against a model that plays the week forward.
 - That fractions are in lowest terms, and which way a half is rounded.
-- Reading your other answers, each habit's cost, the biggest tell and the grades.
+- Each habit's cost, the biggest tell and the grades.
