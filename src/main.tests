@@ -920,3 +920,15 @@ test "the end of the input isn't an empty line" with scenarios {
     _ = expect_repeats("--side teacher --weeks 3 --seed 7", each("t", "t\n"), "t\nquit\n", "")
   })
 }
+
+test "walking out while I'm ahead is no win" with scenarios {
+  with_game(() => {
+    expect played("--side teacher --seed 2", each("test\nquit\n", "test\n")).contains("""
+      The term ends early, and week 2 doesn't count.
+
+      You left early, so it's no win. You were ahead of par by 0.60.
+
+      --- Report card for the teacher ---
+      """)
+  })
+}
