@@ -5,6 +5,7 @@ import ./computer { Computer, Rival }
 import ./habits { Habits }
 import ./plan { Plan }
 import ./player
+import ./ratio
 import ./report_card
 import ./rules { Move, Score, Side, Situation, Turn, Week }
 import ./screens
@@ -210,6 +211,13 @@ spec fn week_points(timetable: Timetable, finished: Week?, side: Side) -> Int {
   rules.points(timetable, week.turns, side)
 }
 
+// Whether the score is strictly better for this side than par for so many weeks.
+spec fn beats_par(plan: Plan, side: Side, score: Score, weeks: Int) -> Bool {
+  lead = ratio.whole(score.teacher - score.class)
+  par = plan.par().value().times(ratio.whole(weeks))
+  if side is :teacher { not lead.is_at_most(par) } else { not par.is_at_most(lead) }
+}
+
 pub fn play(plan: Plan, side: Side, rival: Rival, seed: Int, weeks: Int) {
   claim before play_week(used, computer, _, _) {
     identical(used, plan) and computer.side == side.rival() and computer.rival == rival
@@ -228,6 +236,11 @@ pub fn play(plan: Plan, side: Side, rival: Rival, seed: Int, weeks: Int) {
   claim before screens.standing(_, score, count) { is_term_so_far(plan.timetable, score, count) }
   claim before screens.verdict(used, judged, score, count) {
     identical(used, plan) and judged == side and is_term_so_far(plan.timetable, score, count)
+  }
+
+  // The player is told that they win exactly when every week counts and they've beaten par.
+  claim every screens.verdict(_, _, score, count) returned text {
+    text.starts_with("You win!") == (count == weeks and beats_par(plan, side, score, count))
   }
 
   // Skill and luck add up to exactly the margin of the verdict that's just been given.

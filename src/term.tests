@@ -131,6 +131,24 @@ test "whenever I quit, each week that's begun has one exam, and all its points a
     }
 }
 
+test "I'm told that I win exactly when every week counts and I've beaten par" (
+  seed: Int,
+  side: Side,
+  rival: Rival,
+  weeks: ShortTerm,
+  moves: List<Move>,
+) {
+  set_time_limit(120s)
+  plan = Plan(Timetable.from_seed(seed))
+  text = term_text(plan, side, rival, seed, weeks, typed(moves))
+  counted = shown_weeks(text).size
+  margin = side.gain(Fraction(shown_score(text).lead()).minus(plan.par().times(Fraction(counted))))
+  is_ahead = margin.exceeds(Fraction(0))
+  expect text.contains("You win") == (is_ahead and counted == weeks)
+  no_win = "\nYou left early, so it's no win. You were ahead of par by {margin.decimal()}.\n"
+  expect text.contains(no_win) == (is_ahead and counted < weeks)
+}
+
 // A term's lines up to its last standing, without those that say who's to move.
 fn play_by_play(text: Str) -> List<Str> {
   lines = text.lines().filter(line => not line.contains("stand-in") and not line.contains("Do you"))
