@@ -26,6 +26,7 @@ None.
 12. A move that I repeat with an empty line counts just as if I had typed it: in the points, the
     verdict, skill and luck, the report card and what the learner learns.
 13. The end of the input is never taken for an empty line.
+14. I'm told that I win exactly when every week of the term counts and I've beaten par.
 
 ## Other rules that a player would notice
 - A term keeps one timetable, with no subject twice, so that habits can show from week to week.

@@ -35,6 +35,10 @@ If you quit at a Monday's question, that week hasn't begun, and doesn't count. O
 stand-in finishes the week with the likeliest moves of your side's best mix, and then the term is
 over. That week counts in the verdict, but the report card only covers those that you played out.
 
+You can only win if every week of the term counts, though the stand-in may finish the last one. If
+you leave sooner while you're ahead, you're told by how much, but it's no win. A loss or a draw
+stands whenever you leave.
+
 ## The learner
 With `--rival learner`, the computer studies your finished weeks before each new one. Wherever it
 has seen you, it leans from its best mix toward the reply that the report card would give: 1/5 of
@@ -58,7 +62,8 @@ words that you type, counting your habits, and putting the results into words an
 - A finished week has exactly one exam, on Friday at the latest, and at most one accusation.
 - Every turn scores what the table above says, so an expected exam scores nothing for the teacher.
   The totals behind the standings and the verdict count each day of each finished week once.
-- The verdict is a win, a draw or a loss by the rule above, for the side that you played.
+- The verdict is a win exactly when every week of the term counts and your side has beaten par.
+  Otherwise it's a loss if you're behind, a draw if you're on par, and no win if you left ahead.
 - Adding, subtracting, multiplying and dividing fractions are exact, and so is finding the larger.
 - The chances in a mix are exact fractions, never negative, that add up to one. A draw takes one
   ticket from the random generator, and each choice holds exactly its share of the tickets.

@@ -87,7 +87,9 @@ test "a teacher's points add up over the weeks, and are judged from the teacher'
 test "either side can win, and a term that ends early is judged on its finished weeks"
     with scenarios {
   with_game(() => {
-    expect played("--side teacher --seed 3", "t\n").contains("You win! You beat par by 3.95.")
+    expect played("--side teacher --seed 3", "t\n").contains("You were ahead of par by 3.95.")
+    expect played("--side teacher --weeks 1 --seed 3", "t\n")
+      .contains("You win! You beat par by 3.95.")
     expect played("--side class --weeks 1 --seed 3", "r\n".repeat(4))
       .contains("You win! You beat par by 6.05.")
   })
@@ -119,13 +121,19 @@ test "any start of a word will do, in any case" with scenarios {
   })
 }
 
-test "a term that ends early has the verdict and the report card of a shorter one" with scenarios {
+test "a term that ends early has the margin and the report card of a shorter one" with scenarios {
   with_game(() => {
     moves = "w\nw\nt\nt\nw\nt\n"
     (_, early) = played("--side teacher --weeks 30 --seed 7", moves).cut_text("doesn't count.\n")
     ending = early else panic("the fourth week never begins")
     expect ending.contains("Grade: ")
-    expect played("--side teacher --weeks 3 --seed 7", moves).ends_with(ending)
+    expect ending.starts_with("\nYou left early, so it's no win. You were ahead of par by 10.62.")
+    expect played("--side teacher --weeks 3 --seed 7", moves).ends_with(
+      ending.replace(
+        "You left early, so it's no win. You were ahead of par",
+        "You win! You beat par",
+      )
+    )
   })
 }
 
@@ -467,7 +475,7 @@ test "the stand-in isn't asked on Friday, and its week ends the term" with scena
         The exam comes, as everybody knew it would. No points.
       After 1 week: teacher 0, class 0. The lead is 0, and par is 5.95.
 
-      You win! You beat par by 5.95.
+      You left early, so it's no win. You were ahead of par by 5.95.
 
       To play this term again, use --seed 104.
 
@@ -760,7 +768,7 @@ test "the learner keeps its chances against the stand-in, whose turns count in s
         The exam comes, as everybody knew it would. No points.
       After 3 weeks: teacher 12, class 0. The lead is 12, and par is 18.44.
 
-      You win! You beat par by 6.44.
+      You left early, so it's no win. You were ahead of par by 6.44.
       Skill was worth -4.38 to you, and luck 10.82.
 
       --- Report card for the class ---

@@ -187,22 +187,52 @@ fn lead_over_par(weekly_par: Fraction, score: Score, weeks: Int) -> Fraction {
   actual.minus(expected)
 }
 
-pub fn verdict(plan: Plan, player: Side, score: Score, weeks: Int) -> Text {
-  // The teacher wins by finishing above par, and the class by holding the lead below it.
+// Whether the score is strictly better for this side than par for so many weeks.
+pub spec fn beats_par(plan: Plan, side: Side, score: Score, weeks: Int) -> Bool {
+  opaque
+  lead = ratio.whole(score.teacher - score.class)
+  par = plan.par().value().times(ratio.whole(weeks))
+  if side is :teacher { not lead.is_at_most(par) } else { not par.is_at_most(lead) }
+}
+
+proof fn verdicts_differ(text: Str, winner: Side) {
+  claim if text.starts_with("You win!") {
+    not text.starts_with("It's a draw")
+      and not text.starts_with("The {winner.name} wins.")
+      and not text.starts_with("You left early, so it's no win.")
+  }
+}
+
+// `weeks` is how many count, of the `term_weeks` that the term has.
+pub fn verdict(plan: Plan, player: Side, score: Score, weeks: Int, term_weeks: Int) -> Text {
+  // The teacher wins by finishing above par, and the class by holding the lead below it. A player
+  // who leaves early can lose or draw, but can't win.
   spec lead = ratio.whole(score.teacher - score.class)
   spec par = plan.par().value().times(ratio.whole(weeks))
-  spec winner = if lead.is_at_most(par) { Side.class } else { Side.teacher }
+  spec leader = if lead.is_at_most(par) { Side.class } else { Side.teacher }
   claim if lead.equals(par) {
     result.starts_with("It's a draw")
-  } else if winner == player {
-    result.starts_with("You win!")
+  } else if leader != player {
+    result.starts_with("The {leader.name} wins.")
+  } else if weeks < term_weeks {
+    result.starts_with("You left early, so it's no win.")
   } else {
-    result.starts_with("The {winner.name} wins.")
+    result.starts_with("You win!")
+  }
+
+  claim result.starts_with("You win!")
+      == (weeks >= term_weeks and beats_par(plan, player, score, weeks)) by {
+    prove beats_par(plan, player, score, weeks) == (leader == player and not lead.equals(par))
+    verdicts_differ(result, leader)
   }
 
   margin = player.gain(lead_over_par(plan.par(), score, weeks))
   if margin.exceeds(Fraction(0)) {
-    "You win! You beat par by {margin.decimal()}."
+    if weeks < term_weeks {
+      "You left early, so it's no win. You were ahead of par by {margin.decimal()}."
+    } else {
+      "You win! You beat par by {margin.decimal()}."
+    }
   } else if Fraction(0).exceeds(margin) {
     "The {player.rival().name} wins. You missed par by {margin.negated().decimal()}."
   } else {

@@ -4,7 +4,7 @@ import ./model
 fn sample_plan() -> Plan { Plan(Timetable.from_seed(7)) }
 
 fn sample_verdict(player: Side, teacher: Int, class: Int, weeks: Int) -> Text {
-  verdict(sample_plan(), player, Score { teacher, class }, weeks)
+  verdict(sample_plan(), player, Score { teacher, class }, weeks, weeks)
 }
 
 test sample_verdict {
@@ -14,6 +14,19 @@ test sample_verdict {
   :class, 16, 5, 2             => "You win! You beat par by 0.59."
   :teacher, 0, 5, 1            => "The class wins. You missed par by 10.79."
   :class, 0, 5, 1              => "You win! You beat par by 10.79."
+  :teacher, 172_600, 5, 29_792 => "It's a draw: you finished exactly on par."
+  :class, 172_600, 5, 29_792   => "It's a draw: you finished exactly on par."
+}
+
+fn early_verdict(player: Side, teacher: Int, class: Int, weeks: Int) -> Text {
+  verdict(sample_plan(), player, Score { teacher, class }, weeks, weeks + 1)
+}
+
+test early_verdict {
+  :teacher, 17, 5, 2           => "You left early, so it's no win. You were ahead of par by 0.41."
+  :class, 17, 5, 2             => "The teacher wins. You missed par by 0.41."
+  :teacher, 16, 5, 2           => "The class wins. You missed par by 0.59."
+  :class, 16, 5, 2             => "You left early, so it's no win. You were ahead of par by 0.59."
   :teacher, 172_600, 5, 29_792 => "It's a draw: you finished exactly on par."
   :class, 172_600, 5, 29_792   => "It's a draw: you finished exactly on par."
 }

@@ -5,7 +5,6 @@ import ./computer { Computer, Rival }
 import ./habits { Habits }
 import ./plan { Plan }
 import ./player
-import ./ratio
 import ./report_card
 import ./rules { Move, Score, Side, Situation, Turn, Week }
 import ./screens
@@ -211,13 +210,6 @@ spec fn week_points(timetable: Timetable, finished: Week?, side: Side) -> Int {
   rules.points(timetable, week.turns, side)
 }
 
-// Whether the score is strictly better for this side than par for so many weeks.
-spec fn beats_par(plan: Plan, side: Side, score: Score, weeks: Int) -> Bool {
-  lead = ratio.whole(score.teacher - score.class)
-  par = plan.par().value().times(ratio.whole(weeks))
-  if side is :teacher { not lead.is_at_most(par) } else { not par.is_at_most(lead) }
-}
-
 pub fn play(plan: Plan, side: Side, rival: Rival, seed: Int, weeks: Int) {
   claim before play_week(used, computer, _, _) {
     identical(used, plan) and computer.side == side.rival() and computer.rival == rival
@@ -234,28 +226,31 @@ pub fn play(plan: Plan, side: Side, rival: Rival, seed: Int, weeks: Int) {
 
   // The standings and the verdict count each finished week once, and nothing else.
   claim before screens.standing(_, score, count) { is_term_so_far(plan.timetable, score, count) }
-  claim before screens.verdict(used, judged, score, count) {
-    identical(used, plan) and judged == side and is_term_so_far(plan.timetable, score, count)
+  claim before screens.verdict(used, judged, score, count, length) {
+    identical(used, plan)
+      and judged == side
+      and length == weeks
+      and is_term_so_far(plan.timetable, score, count)
   }
 
   // The player is told that they win exactly when every week counts and they've beaten par.
-  claim every screens.verdict(_, _, score, count) returned text {
-    text.starts_with("You win!") == (count == weeks and beats_par(plan, side, score, count))
+  claim every screens.verdict(_, _, score, count, _) returned text {
+    text.starts_with("You win!") == (count == weeks and screens.beats_par(plan, side, score, count))
   }
 
   // Skill and luck add up to exactly the margin of the verdict that's just been given.
   claim before screens.skill_and_luck(split) {
-    last screens.verdict(_, _, score, count) returned _
+    last screens.verdict(_, _, score, count, _) returned _
       and split.explains(plan, side, score.teacher - score.class, count)
   }
 
   // A week that was cut short by unreadable input can't be left out either: there's no verdict.
-  claim before screens.verdict(_, _, _, _) { play_week never failed io.Error(_) }
+  claim before screens.verdict(_, _, _, _, _) { play_week never failed io.Error(_) }
 
   // Whoever has played a day gets a verdict, and no week is played after it.
   claim if succeeds {
     play_day never returned _
-      or (last screens.verdict(_, _, score, count) returned _
+      or (last screens.verdict(_, _, score, count, _) returned _
         and is_term_so_far(plan.timetable, score, count))
   }
 
@@ -321,7 +316,7 @@ pub fn play(plan: Plan, side: Side, rival: Rival, seed: Int, weeks: Int) {
   }
 
   if finished == 0 { return }
-  Console.print("\n{screens.verdict(plan, side, score, finished)}")
+  Console.print("\n{screens.verdict(plan, side, score, finished, weeks)}")
   if rival is :learner { Console.print(screens.skill_and_luck(split)) }
   if own_weeks > 0 {
     Console.print("\n{report_card.text(plan, habits, own_weeks)}")

@@ -127,7 +127,7 @@ test "whenever I quit, each week that's begun has one exam, and all its points a
     == if begun.is_empty() {
       ""
     } else {
-      screens.verdict(plan, side, shown_score(text), begun.size)
+      screens.verdict(plan, side, shown_score(text), begun.size, weeks)
     }
 }
 
@@ -236,7 +236,7 @@ fn ending(plan: Plan, side: Side, seed: Int, input: Str) -> Ending {
   turns = outcomes(text).map(line => shown_turn(line))
   if verdicts(text).is_empty() { return Ending { turns, margin: Fraction(0) } }
   score = shown_score(text)
-  expect verdicts(text).join("\n") == screens.verdict(plan, side, score, 1)
+  expect verdicts(text).join("\n") == screens.verdict(plan, side, score, 1, 1)
   Ending { turns, margin: side.gain(Fraction(score.lead()).minus(plan.par())) }
 }
 
