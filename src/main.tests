@@ -940,3 +940,31 @@ test "walking out while I'm ahead is no win" with scenarios {
       """)
   })
 }
+
+test "a tell that came of drawing by the best mix is put down to luck" with scenarios {
+  with_game(() => {
+    moves = "t w w w w w w w t t w w w t w w w w w t t ".replace(" ", "\n")
+    expect played("--side teacher --seed 7", moves).contains("""
+      Your biggest tell: on Monday you chose to test 3 times in 8.
+      The best mix does that 25% of the time.
+      Luck alone could explain that.
+
+      Luck makes even the best mix look lopsided, so you're graded on a curve.
+      You were at least as hard to read as 34 of 100 computers that played that mix.
+      Grade: B. Hard to read.
+      """)
+  })
+}
+
+test "a tell that doesn't stand out isn't put down to luck if the grade is a D" with scenarios {
+  with_game(() => {
+    expect played("--side teacher --seed 7", "wait\n".repeat(32)).contains("""
+      Your biggest tell: on Monday you chose to wait 8 times in 8.
+      The best mix does that 75% of the time.
+
+      Luck makes even the best mix look lopsided, so you're graded on a curve.
+      You were at least as hard to read as 9 of 100 computers that played that mix.
+      Grade: D. Rather too easy to read.
+      """)
+  })
+}
