@@ -158,3 +158,10 @@ pub fn skill_and_luck(
 
   if side is :teacher { (skill, luck) } else { (skill.negated(), luck.negated()) }
 }
+
+// Whether a move that was made k times in n, and has `tickets` of the best mix's `total`, stands
+// out. It's k - np > 2.5 * sqrt(np(1 - p)), with both sides doubled, scaled by `total` and squared.
+pub fn stands_out(k: i128, n: i128, tickets: i128, total: i128) -> Bool {
+  over = k * total - n * tickets
+  over > 0 and 4 * over * over > 25 * n * tickets * (total - tickets)
+}

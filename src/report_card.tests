@@ -1,3 +1,4 @@
+import random
 import ./model
 import ./rules { Side, Turn, Week }
 import ./timetable { Day, Timetable }
@@ -148,4 +149,55 @@ test "habits that give nothing away are said to, and a tie with a classmate coun
     "A class that knew all your habits could still have done no better than par."
   )
   expect card.contains("as 100 of 100 computers") and card.contains("Grade: A.")
+}
+
+// A term of best play, except that one side makes `quirk` on that day of the week if it may.
+data Term { seed: Int, weeks: Sightings, quirk: Move, day: Day }
+
+// What the term's card says, and how often its tell's move was made and whether that stands out.
+data Reading { card: Text, tell: (Int, Bool)? }
+
+fn Term.reading(self) -> Reading {
+  plan = Plan(Timetable.from_seed(@seed))
+  side = @quirk.side
+  var dice = random.new(@seed), habits = Habits(side)
+  for _ in 0..@weeks {
+    var week = Week.new()
+    while week.today is some(today) {
+      is_quirk = today.day == @day and today.allows(@quirk)
+      mine = if is_quirk { @quirk } else { plan.draw(today, side, edit dice) }
+      week.play(Turn.of(mine, plan.draw(today, side.rival(), edit dice)))
+    }
+
+    habits.record(week)
+  }
+
+  card = text(plan, habits, @weeks)
+  for today in rules.situations {
+    habit = habits.seen(today) else continue
+    best = plan.mix(today, side)
+    for at, move in today.moves(side) {
+      if card.contains("tell: on {screens.situation_title(today)} you chose to {move.name} ") {
+        times = habit.weights[at]
+        stands_out = model.stands_out(times, habit.total, best.weights[at], best.total)
+        return Reading { card, tell: (times, stands_out) }
+      }
+    }
+  }
+
+  expect not card.contains("biggest tell")
+  Reading { card, tell: none }
+}
+
+test "a tell is put down to luck just when it doesn't stand out, and the grade is A, B or C" (
+  term: Term,
+) {
+  set_time_limit(120s)
+  Reading { card, tell: found } = term.reading()
+  is_good_grade = ["A", "B", "C"].any(letter => card.contains("Grade: {letter}."))
+  if found is some((_, false)) and is_good_grade {
+    expect card.contains(" of the time.\nLuck alone could explain that.\n\n")
+  } else {
+    expect not card.contains("Luck alone")
+  }
 }
