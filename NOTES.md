@@ -27,6 +27,7 @@ None.
     verdict, skill and luck, the report card and what the learner learns.
 13. The end of the input is never taken for an empty line.
 14. I'm told that I win exactly when every week of the term counts and I've beaten par.
+15. No tell that stands out is put down to luck.
 
 ## Other rules that a player would notice
 - A term keeps one timetable, with no subject twice, so that habits can show from week to week.

@@ -49,6 +49,15 @@ you'll average par or better.
 After the verdict, your margin over par is split in two. *Skill* is what your moves were worth
 against the learner's real chances, compared with best play. *Luck* is what its draws added.
 
+## The report card
+The card names your *biggest tell*: a move that you overdid. Say that you made it k times in n, and
+that its exact chance in the best mix is p. It *stands out* if k − np is more than
+2.5 × √(np(1 − p)).
+- If it doesn't stand out, and your grade is A, B or C, the card says that luck alone could explain
+  it.
+
+That's a rule of thumb, and only looks at the biggest tell.
+
 ## How sure it is
 The proofs don't rule out a crash, and don't cover ending the program with Ctrl-C, which gives no
 verdict. To *quit* is to type `quit` or to end the input.

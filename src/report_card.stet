@@ -62,15 +62,35 @@ fn costliest_situation(plan: Plan, habits: Habits) -> Situation? {
   worst
 }
 
-fn tell(plan: Plan, habits: Habits, today: Situation) -> Text {
+// A move that was made so many `times` in so many `sightings`, and its chance in the best mix.
+data Tell { today: Situation, move: Move, times: Int, sightings: Int, chance: Fraction }
+
+fn Tell.new(plan: Plan, habits: Habits, today: Situation) -> Tell {
   habit = habits.seen(today) else panic("only a habit that was seen costs anything")
-  best = plan.mix(today, habits.side)
   worst = habits.culprit(plan, today)
-  move = today.moves(habits.side)[worst]
-  times = "{habit.weights[worst].with_noun("time", "times")} in {habit.total.with_commas()}"
+  Tell {
+    today,
+    move: today.moves(habits.side)[worst],
+    times: habit.weights[worst],
+    sightings: habit.total,
+    chance: plan.mix(today, habits.side).chance(worst),
+  }
+}
+
+// Whether the move was made more than 2.5 standard deviations more often than the best mix would
+// make it. This compares their squares, so that it's exact.
+fn Tell.stands_out(self) -> Bool {
+  expected = @chance.times(Fraction(@sightings))
+  excess = Fraction(@times).minus(expected)
+  variance = expected.times(Fraction(1).minus(@chance))
+  excess.exceeds(Fraction(0)) and excess.times(excess).exceeds(variance.times(Fraction(25, 4)))
+}
+
+fn Tell.description(self) -> Text {
+  count = "{@times.with_noun("time", "times")} in {@sightings.with_commas()}"
   """
-    Your biggest tell: on {screens.situation_title(today)} you chose to {move.name} {times}.
-    The best mix does that {best.chance(worst).percent()} of the time.
+    Your biggest tell: on {screens.situation_title(@today)} you chose to {@move.name} {count}.
+    The best mix does that {@chance.percent()} of the time.
     """
 }
 
@@ -86,14 +106,26 @@ fn summary(plan: Plan, habits: Habits, exploit: Exploit) -> Text {
     """
 }
 
-fn grade_text(plan: Plan, habits: Habits, weeks: Int) -> Text {
-  rank = curve.rank(plan, habits, weeks)
+const luck_remark = "Luck alone could explain that."
+
+// The end of the card: the biggest tell, if there is one, and then the grade.
+fn conclusion(tell: Tell?, rank: Size) -> List<Text> {
+  // A tell is put down to luck exactly when it doesn't stand out and the rank earns a C or better.
+  claim result.has(luck_remark) == (tell is some(found) and not found.stands_out() and rank >= 10)
+
   grade = Grade.for_rank(rank)
-  """
-    Luck makes even the best mix look lopsided, so you're graded on a curve.
-    You were at least as hard to read as {rank} of {curve.classmates} computers that played that mix.
-    Grade: {grade.letter}. {grade.remark}
-    """
+  var lines = List<Text>()
+  if tell is some(found) {
+    lines.push(found.description())
+    if not found.stands_out() and grade is :a | :b | :c { lines.push(luck_remark) }
+  }
+
+  lines.push("\nLuck makes even the best mix look lopsided, so you're graded on a curve.")
+  lines.push(
+    "You were at least as hard to read as {rank} of {curve.classmates} computers that played that mix."
+  )
+  lines.push("Grade: {grade.letter}. {grade.remark}")
+  lines
 }
 
 pub fn text(plan: Plan, habits: Habits, weeks: Int) -> Text {
@@ -106,7 +138,7 @@ pub fn text(plan: Plan, habits: Habits, weeks: Int) -> Text {
     "",
     summary(plan, habits, exploit),
   ]
-  if costliest_situation(plan, habits) is some(today) { lines.push(tell(plan, habits, today)) }
-  lines.push("\n{grade_text(plan, habits, weeks)}")
+  tell = costliest_situation(plan, habits).map(today => Tell(plan, habits, today))
+  lines.append(conclusion(tell, curve.rank(plan, habits, weeks)))
   lines.join("\n")
 }

@@ -42,7 +42,8 @@ test "habits after the accusation have their own row, cost and tell" {
   expect card.contains("Thursday*   test 3     test 30%, wait 70%  1.08  cram")
 
   thursday = Situation { day: :thursday, has_accusation: false }
-  expect tell(Plan(Timetable.from_seed(7)), habits_of(:teacher, [week, week, week]), thursday)
+  expect Tell(Plan(Timetable.from_seed(7)), habits_of(:teacher, [week, week, week]), thursday)
+    .description()
     .contains("on Thursday* you chose to test 3 times in 3.\nThe best mix does that 30% of")
 }
 
@@ -94,7 +95,7 @@ test "no move is better to cut down on than the tell's" (
   excess = List.filled_by(3, at => habit.chance(at).minus(best.chance(at)))
   overdone = [0, 1, 2].filter(at => excess[at].exceeds(Fraction(0)))
   named = today.moves(:class)
-      .find_where(move => tell(plan, habits, today).contains("chose to {move.name}"))
+      .find_where(move => Tell(plan, habits, today).description().contains("chose to {move.name}"))
     else panic("a tell names a move")
   expect overdone.has(named)
   [one, other] = overdone else return
@@ -193,11 +194,42 @@ test "a tell is put down to luck just when it doesn't stand out, and the grade i
   term: Term,
 ) {
   set_time_limit(120s)
-  Reading { card, tell: found } = term.reading()
+  Reading { card, tell } = term.reading()
   is_good_grade = ["A", "B", "C"].any(letter => card.contains("Grade: {letter}."))
-  if found is some((_, false)) and is_good_grade {
+  if tell is some((_, false)) and is_good_grade {
     expect card.contains(" of the time.\nLuck alone could explain that.\n\n")
   } else {
     expect not card.contains("Luck alone")
+  }
+}
+
+fn monday_tell(times: Int, sightings: Int, chance: Fraction) -> Tell {
+  Tell { today: rules.week_start, move: :rest, times, sightings, chance }
+}
+
+fn stands_out_in(times: Int, sightings: Int, tickets: Int, total: Int) -> Bool {
+  monday_tell(times, sightings, Fraction(tickets, total)).stands_out()
+}
+
+// In each of the first three pairs, the lower count is exactly 2.5 standard deviations too high.
+test stands_out_in {
+  13, 16, 1, 2                             => false
+  14, 16, 1, 2                             => true
+  10, 25, 1, 5                             => false
+  11, 25, 1, 5                             => true
+  500_001_250_000, 1_000_000_000_000, 1, 2 => false
+  500_001_250_001, 1_000_000_000_000, 1, 2 => true
+  1, 1000, 0, 1                            => true
+  0, 100, 1, 2                             => false
+}
+
+test "a tell stands out just when the model's does, for every small count and chance" {
+  for sightings in 1..=25 {
+    for times in 0..=sightings {
+      for tickets in 0..=20 {
+        expect stands_out_in(times, sightings, tickets, 20)
+          == model.stands_out(times, sightings, tickets, 20)
+      }
+    }
   }
 }
