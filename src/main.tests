@@ -968,3 +968,31 @@ test "a tell that doesn't stand out isn't put down to luck if the grade is a D" 
       """)
   })
 }
+
+test "one bad move all term isn't inscrutable" with scenarios {
+  with_game(() => {
+    expect played("--side class --seed 333", "cram\n".repeat(8)).contains("""
+      Your biggest tell: on Monday you chose to cram 8 times in 8.
+      The best mix does that 0% of the time.
+
+      Luck makes even the best mix look lopsided, so you're graded on a curve.
+      You were at least as hard to read as 63 of 100 computers that played that mix.
+      But your tell is too plain for more than a C.
+      Grade: C. Shows a pattern now and then.
+      """)
+  })
+}
+
+test "a bad move that's made only twice isn't luck, but keeps its grade" with scenarios {
+  with_game(() => {
+    moves = "r c r r c c r c r r c r c c c r r c c c ".replace(" ", "\n")
+    expect played("--side class --weeks 5 --seed 7", moves).contains("""
+      Your biggest tell: on Thursday you chose to cram 2 times in 5.
+      The best mix does that 0% of the time.
+
+      Luck makes even the best mix look lopsided, so you're graded on a curve.
+      You were at least as hard to read as 65 of 100 computers that played that mix.
+      Grade: A. Inscrutable.
+      """)
+  })
+}
