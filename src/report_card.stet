@@ -113,6 +113,13 @@ fn conclusion(tell: Tell?, rank: Size) -> List<Text> {
   // A tell is put down to luck exactly when it doesn't stand out and the rank earns a C or better.
   claim result.has(luck_remark) == (tell is some(found) and not found.stands_out() and rank >= 10)
 
+  // A tell that stands out, with its move made three times or more, never comes with an A or a B.
+  claim if tell is some(found) and found.stands_out() and found.times >= 3 {
+    every line in result {
+      not line.starts_with("Grade: A") and not line.starts_with("Grade: B")
+    }
+  }
+
   grade = Grade.for_rank(rank)
   var lines = List<Text>()
   if tell is some(found) {

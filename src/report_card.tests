@@ -155,8 +155,8 @@ test "habits that give nothing away are said to, and a tie with a classmate coun
 // A term of best play, except that one side makes `quirk` on that day of the week if it may.
 data Term { seed: Int, weeks: Sightings, quirk: Move, day: Day }
 
-// What the term's card says, and how often its tell's move was made and whether that stands out.
-data Reading { card: Text, tell: (Int, Bool)? }
+// A term's card and its rank, and how often its tell's move was made and whether that stands out.
+data Reading { card: Text, rank: Size, tell: (Int, Bool)? }
 
 fn Term.reading(self) -> Reading {
   plan = Plan(Timetable.from_seed(@seed))
@@ -174,6 +174,7 @@ fn Term.reading(self) -> Reading {
   }
 
   card = text(plan, habits, @weeks)
+  rank = curve.rank(plan, habits, @weeks)
   for today in rules.situations {
     habit = habits.seen(today) else continue
     best = plan.mix(today, side)
@@ -181,20 +182,20 @@ fn Term.reading(self) -> Reading {
       if card.contains("tell: on {screens.situation_title(today)} you chose to {move.name} ") {
         times = habit.weights[at]
         stands_out = model.stands_out(times, habit.total, best.weights[at], best.total)
-        return Reading { card, tell: (times, stands_out) }
+        return Reading { card, rank, tell: (times, stands_out) }
       }
     }
   }
 
   expect not card.contains("biggest tell")
-  Reading { card, tell: none }
+  Reading { card, rank, tell: none }
 }
 
 test "a tell is put down to luck just when it doesn't stand out, and the grade is A, B or C" (
   term: Term,
 ) {
   set_time_limit(120s)
-  Reading { card, tell } = term.reading()
+  Reading { card, tell, .. } = term.reading()
   is_good_grade = ["A", "B", "C"].any(letter => card.contains("Grade: {letter}."))
   if tell is some((_, false)) and is_good_grade {
     expect card.contains(" of the time.\nLuck alone could explain that.\n\n")
@@ -232,4 +233,35 @@ test "a tell stands out just when the model's does, for every small count and ch
       }
     }
   }
+}
+
+// How a card should end, from its line about the rank on.
+fn expected_ending(rank: Size, times: Int, stands_out: Bool) -> Text {
+  grade = Grade.for_rank(rank)
+  "as {rank} of 100 computers that played that mix.\n"
+    + if stands_out and times >= 3 and rank >= 25 {
+      "But your tell is too plain for more than a C.\nGrade: C. Shows a pattern now and then."
+    } else {
+      "Grade: {grade.letter}. {grade.remark}"
+    }
+}
+
+test "at every rank, only a plain tell lowers the grade, and only an A or a B" {
+  // Of 8 sightings, one is enough to stand out at a chance of 0, three at 1/10, and eight at 1/2.
+  tickets = each(0, 1, 5)
+  for times in 1..=8 {
+    tell = monday_tell(times, 8, Fraction(tickets, 10))
+    stands_out = model.stands_out(times, 8, tickets, 10)
+    for rank in 0..=100 {
+      expect conclusion(tell, rank).join("\n").ends_with(expected_ending(rank, times, stands_out))
+      expect conclusion(none, rank).join("\n").ends_with(expected_ending(rank, 0, false))
+    }
+  }
+}
+
+test "a card's grade comes of the curve's rank and the tell that it names" (term: Term) {
+  set_time_limit(120s)
+  Reading { card, tell, rank } = term.reading()
+  (times, stands_out) = tell else (0, false)
+  expect card.ends_with(expected_ending(rank, times, stands_out))
 }
