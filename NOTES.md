@@ -27,7 +27,8 @@ None.
     verdict, skill and luck, the report card and what the learner learns.
 13. The end of the input is never taken for an empty line.
 14. I'm told that I win exactly when every week of the term counts and I've beaten par.
-15. No tell that stands out is put down to luck.
+15. A tell that stands out, with its move made three times or more, never comes with an A or a B.
+    No tell that stands out is put down to luck.
 
 ## Other rules that a player would notice
 - A term keeps one timetable, with no subject twice, so that habits can show from week to week.
@@ -59,8 +60,8 @@ None.
   is passed over if that move is at most one percentage point above its best chance.
 - The grade compares you with 100 computers that play the best mix for as many weeks. It's an A if
   you're at least as hard to read as 50 of them, a B for 25, a C for 10, a D for 1, and else an F.
-  That's measured by what habits cost and not by how regular they are, so a class that always rests
-  can get an A in a short term where resting was mostly right.
+  That's measured by what habits cost and not by how regular they are. So unless its tell stands
+  out, a class that always rests can get an A in a short term where resting was mostly right.
 - Before each week, the learner leans toward the report card's reply in each situation: by 1/5 for
   each time that it has come up, and by 4/5 at most. Its best mix shares what's left. Of replies
   that are as good, it takes the one that the question lists first.

@@ -55,8 +55,11 @@ that its exact chance in the best mix is p. It *stands out* if k − np is more 
 2.5 × √(np(1 − p)).
 - If it doesn't stand out, and your grade is A, B or C, the card says that luck alone could explain
   it.
+- If it stands out, and k is at least 3, an A or a B becomes a C, and the card says why. Your rank
+  among the 100 computers stays as it is.
 
-That's a rule of thumb, and only looks at the biggest tell.
+These two are rules of thumb, and only look at the biggest tell. Luck can make a tell stand out, and
+a real habit may not, or may be passed over for a costlier one.
 
 ## How sure it is
 The proofs don't rule out a crash, and don't cover ending the program with Ctrl-C, which gives no
@@ -90,6 +93,9 @@ words that you type, counting your habits, and putting the results into words an
 - The stand-in only plays once you've quit, and no answer is read after that. It makes the likeliest
   move of the day's best mix, whatever the computer has sealed. In a tie, it takes the one that the
   question lists first.
+- A tell that stands out, with its move made three times or more, never comes with an A or a B. A
+  tell is put down to luck exactly when it doesn't stand out and the grade is A, B or C. Finding the
+  tell and your rank, and working out whether it stands out, are only tested.
 - Over an average week, the best mix gets par or better, on either side, whatever chances its
   opponent has for each situation. So you can't beat par on average against the solver, and the
   learner can't against your best mix. This rests on the check below.
@@ -126,4 +132,4 @@ src/best_play.stet defines the average, and src/ratio.stet the arithmetic.
 - That the dice move on after each draw, so that one day's choice doesn't give away the next.
 - The key's chances for the exam's day, against a model that plays the week forward.
 - That fractions are in lowest terms, and which way a half is rounded.
-- Each habit's cost, the biggest tell and the grades.
+- Each habit's cost, the biggest tell, whether it stands out, and the rest of the grading.

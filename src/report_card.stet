@@ -11,6 +11,7 @@ import ./screens
 const days_with_choices: List<Situation> = rules.situations.filter(today => today.day != :friday)
 
 const min_sightings_for_tell = 3  // Any fewer would more likely be chance than habit.
+const min_times_for_plain_tell = 3
 
 // Such as "cram 3, rest 5".
 fn counts(moves: [Move], habit: Mix) -> Text {
@@ -86,6 +87,8 @@ fn Tell.stands_out(self) -> Bool {
   excess.exceeds(Fraction(0)) and excess.times(excess).exceeds(variance.times(Fraction(25, 4)))
 }
 
+fn Tell.is_plain(self) -> Bool { @times >= min_times_for_plain_tell and @stands_out() }
+
 fn Tell.description(self) -> Text {
   count = "{@times.with_noun("time", "times")} in {@sightings.with_commas()}"
   """
@@ -108,11 +111,17 @@ fn summary(plan: Plan, habits: Habits, exploit: Exploit) -> Text {
 
 const luck_remark = "Luck alone could explain that."
 
-// The end of the card: the biggest tell, if there is one, and then the grade.
-fn conclusion(tell: Tell?, rank: Size) -> List<Text> {
+fn Tell.lines(self, rank: Size) -> List<Text> {
   // A tell is put down to luck exactly when it doesn't stand out and the rank earns a C or better.
-  claim result.has(luck_remark) == (tell is some(found) and not found.stands_out() and rank >= 10)
+  claim result.has(luck_remark) == (not @stands_out() and rank >= 10)
 
+  may_be_luck = not @stands_out() and Grade.for_rank(rank) is :a | :b | :c
+  if may_be_luck { [@description(), luck_remark] } else { [@description()] }
+}
+
+fn grade_line(grade: Grade) -> Text { "Grade: {grade.letter}. {grade.remark}" }
+
+fn grade_lines(tell: Tell?, rank: Size) -> List<Text> {
   // A tell that stands out, with its move made three times or more, never comes with an A or a B.
   claim if tell is some(found) and found.stands_out() and found.times >= 3 {
     every line in result {
@@ -121,18 +130,21 @@ fn conclusion(tell: Tell?, rank: Size) -> List<Text> {
   }
 
   grade = Grade.for_rank(rank)
-  var lines = List<Text>()
-  if tell is some(found) {
-    lines.push(found.description())
-    if not found.stands_out() and grade is :a | :b | :c { lines.push(luck_remark) }
+  if tell is some(found) and found.is_plain() and grade is :a | :b {
+    return ["But your tell is too plain for more than a C.", grade_line(:c)]
   }
 
+  [grade_line(grade)]
+}
+
+// The end of the card: the biggest tell, if there is one, and then the grade.
+fn conclusion(tell: Tell?, rank: Size) -> List<Text> {
+  var lines = tell?.lines(rank) else []
   lines.push("\nLuck makes even the best mix look lopsided, so you're graded on a curve.")
   lines.push(
     "You were at least as hard to read as {rank} of {curve.classmates} computers that played that mix."
   )
-  lines.push("Grade: {grade.letter}. {grade.remark}")
-  lines
+  lines + grade_lines(tell, rank)
 }
 
 pub fn text(plan: Plan, habits: Habits, weeks: Int) -> Text {
