@@ -996,3 +996,41 @@ test "a bad move that's made only twice isn't luck, but keeps its grade" with sc
       """)
   })
 }
+
+test "a habit on a day that the best mix never reaches isn't shown as free" with scenarios {
+  with_game(() => {
+    moves = "a r r r a r r r a r r r a r r r a r r a r r r a a r r r ".replace(" ", "\n")
+    expect played("--side class --seed 1", moves).contains("""
+      --- Report card for the class ---
+        Day         You chose  Best mix              Cost  Rival's reply
+        Monday      accuse 8   cram 48%, rest 52%    4.49  wait
+        Tuesday     -          cram 29%, rest 71%       -  test
+        Tuesday*    rest 7     cram 22%, rest 78%     n/a  wait
+        Wednesday   -          cram 48%, rest 52%       -  test
+        Wednesday*  rest 7     cram 39%, rest 61%     n/a  wait
+        Thursday    -          rest 56%, accuse 44%     -  test
+        Thursday*   rest 6     cram 62%, rest 38%     n/a  test
+        * with the accusation already spent
+        Cost is what that habit alone gives away each week, to a rival who knows it.
+        n/a: a cost assumes the best mix on other days, and that never leads here.
+
+      A teacher that knew your habits and made those replies would gain 7.80 a week
+      on you: the lead would average 13.00, where par is 5.20.
+      Your biggest tell: on Monday you chose to accuse 8 times in 8.
+      """)
+  })
+}
+
+test "the starred days after the best mix's first accusation keep their costs" with scenarios {
+  with_game(() => {
+    expect played("--side class --weeks 4 --seed 2", "a\nr\na\na\na\nr\nr\nr\n").contains("""
+        Monday      accuse 4   cram 10%, rest 90%    5.20  wait
+        Tuesday     -          rest 64%, accuse 36%     -  wait
+        Tuesday*    rest 2     cram 49%, rest 51%     n/a  test
+        Wednesday   -          cram 59%, rest 41%       -  test
+        Wednesday*  rest 1     cram 55%, rest 45%    1.58  test
+        Thursday    -          rest 59%, accuse 41%     -  test
+        Thursday*   rest 1     cram 64%, rest 36%    1.61  test
+      """)
+  })
+}
