@@ -165,3 +165,23 @@ pub fn stands_out(k: i128, n: i128, tickets: i128, total: i128) -> Bool {
   over = k * total - n * tickets
   over > 0 and 4 * over * over > 25 * n * tickets * (total - tickets)
 }
+
+// Whether some rival can bring about `target`, if `side` only makes moves that `strategy` gives a
+// chance, starting on the morning of `day`.
+pub fn can_reach(
+  side: Side,
+  strategy: Strategy,
+  target: Situation,
+  day: Int = 0,
+  can_accuse: Bool = true,
+) -> Bool {
+  today = Situation { day: Day.all[day], has_accusation: can_accuse }
+  if today.day == target.day { return today == target }
+  weights = strategy[today].weights
+  if side is :teacher and weights[wait] == 0 { return false }
+  columns: List<Int> = if can_accuse { [cram, rest, accuse] } else { [cram, rest] }
+  columns.any(column => {
+    (side is :teacher or weights[column] > 0)
+      and can_reach(side, strategy, target, day + 1, can_accuse and column != accuse)
+  })
+}

@@ -265,3 +265,33 @@ test "a card's grade comes of the curve's rank and the tell that it names" (term
   (times, stands_out) = tell else (0, false)
   expect card.ends_with(expected_ending(rank, times, stands_out))
 }
+
+test "a cost is a number just where the day came up, and can against my best mix" (
+  timetable: Timetable,
+  side: Side,
+  accusation: Day,
+  exam: Day,
+) {
+  set_time_limit(120s)
+  plan = Plan(timetable)
+  week = Day.all[..=Int(exam)].map(day => {
+    teacher = if day == exam { Move.test } else { Move.wait }
+    (teacher, if day == accusation and day != :friday { Move.accuse } else { Move.rest })
+  })
+
+  habits = habits_of(side, [week])
+  costs = days_with_choices.map(today => {
+    if habits.seen(today) is none { return Text("-") }
+    if not model.can_reach(side, plan.strategy(side), today) { return Text("n/a") }
+    habits.cost_of(plan, today).decimal()
+  })
+
+  // Each cost ends where its heading does.
+  lines = text(plan, habits, 1).lines().map(line => Text(line))
+  edge = lines[1].cut_text("  Rival's reply").0.size
+  for at, cost in costs { expect lines[at + 2][..edge].ends_with("  {cost}") }
+
+  expect lines[10].starts_with("  Cost is ")
+  note = "  n/a: a cost assumes the best mix on other days, and that never leads here."
+  expect lines[11] == if costs.has("n/a") { note } else { "" }
+}
