@@ -50,6 +50,12 @@ After the verdict, your margin over par is split in two. *Skill* is what your mo
 against the learner's real chances, compared with best play. *Luck* is what its draws added.
 
 ## The report card
+A habit's *cost* is what it alone would give away each week, to a rival who knows it. That assumes
+that you play the best mix on every other day, so the costs needn't add up to the rival's total
+gain. As the class, you can accuse sooner than the best mix ever does, and so come to a starred day
+that it never reaches. That day's cost is `n/a`, though its habit still counts in the total. A day
+that never came up shows `-`.
+
 The card names your *biggest tell*: a move that you overdid. Say that you made it k times in n, and
 that its exact chance in the best mix is p. It *stands out* if k − np is more than
 2.5 × √(np(1 − p)).
@@ -132,4 +138,5 @@ src/best_play.stet defines the average, and src/ratio.stet the arithmetic.
 - That the dice move on after each draw, so that one day's choice doesn't give away the next.
 - The key's chances for the exam's day, against a model that plays the week forward.
 - That fractions are in lowest terms, and which way a half is rounded.
-- Each habit's cost, the biggest tell, whether it stands out, and the rest of the grading.
+- Each habit's cost. Which ones are `n/a` is tried against a model that plays the week forward.
+- The biggest tell, whether it stands out, and the rest of the grading.

@@ -185,6 +185,15 @@ pub fn Plan.likeliest(self, situation: Situation, side: Side) -> Move {
   situation.moves(side)[at]
 }
 
+// Whether the class's best mix has any chance of accusing on a day before this one.
+pub fn Plan.may_accuse_before(self, day: Day) -> Bool {
+  rules.situations.any(earlier => {
+    Int(earlier.day) < Int(day)
+      and earlier.moves(:class).find(:accuse) is some(at)
+      and @mix(earlier, :class).weights[at] > 0
+  })
+}
+
 pub fn Plan.value(self, situation: Situation) -> Fraction {
   claim result.value() == @to_come(situation)
 

@@ -23,16 +23,30 @@ fn counts(moves: [Move], habit: Mix) -> Text {
   parts.join(", ")
 }
 
+// A cost assumes the best mix on the other days. So it means nothing on a day that the class only
+// came to by accusing sooner than that mix ever does.
+fn is_beyond_best_mix(plan: Plan, habits: Habits, today: Situation) -> Bool {
+  habits.side is :class
+    and habits.seen(today) is not none
+    and not today.has_accusation
+    and not plan.may_accuse_before(today.day)
+}
+
+fn cost_text(plan: Plan, habits: Habits, today: Situation) -> Text {
+  if habits.seen(today) is none { return "-" }
+  if is_beyond_best_mix(plan, habits, today) { return "n/a" }
+  habits.cost_of(plan, today).decimal()
+}
+
 fn habit_table(plan: Plan, habits: Habits, exploit: Exploit) -> Text {
   var rows: List<List<Text>> = [["Day", "You chose", "Best mix", "Cost", "Rival's reply"]]
   for today in days_with_choices {
     moves = today.moves(habits.side)
-    habit = habits.seen(today)
     rows.push([
       screens.situation_title(today),
-      habit.map(seen => counts(moves, seen)) else "-",
+      habits.seen(today).map(seen => counts(moves, seen)) else "-",
       screens.percents(moves, plan.mix(today, habits.side)),
-      if habit is none { "-" } else { habits.cost_of(plan, today).decimal() },
+      cost_text(plan, habits, today),
       exploit.replies[today].name,
     ])
   }
@@ -154,9 +168,12 @@ pub fn text(plan: Plan, habits: Habits, weeks: Int) -> Text {
     habit_table(plan, habits, exploit),
     screens.spent_footnote,
     "  Cost is what that habit alone gives away each week, to a rival who knows it.",
-    "",
-    summary(plan, habits, exploit),
   ]
+  if days_with_choices.any(today => is_beyond_best_mix(plan, habits, today)) {
+    lines.push("  n/a: a cost assumes the best mix on other days, and that never leads here.")
+  }
+
+  lines.push("\n{summary(plan, habits, exploit)}")
   tell = costliest_situation(plan, habits).map(today => Tell(plan, habits, today))
   lines.append(conclusion(tell, curve.rank(plan, habits, weeks)))
   lines.join("\n")
