@@ -1034,3 +1034,29 @@ test "the starred days after the best mix's first accusation keep their costs" w
       """)
   })
 }
+
+test "advice is given at the question of sides, and then I'm asked again" with scenarios {
+  with_game(() => {
+    arguments = "--weeks 1 --seed 7 --rival learner"
+    question = "\nWill you play the teacher or the class?\n"
+    replies = played(arguments, "help\nK\no\nx\nteacher\n\ntest\n")
+      .split_text(question)
+      .map(part => Text(part))
+    expect replies.size == 6
+    expect replies[1] == "{screens.rules_text}\n"
+    expect replies[2].starts_with("The answer key, worked backward from Friday:\n")
+    expect replies[3] == """
+        The lead that the teacher gains from today on, with best play after today:
+              cram   rest  accuse
+        test  0.00  10.00   -5.00
+        wait  9.38   4.38    9.41
+        With best play today too, it's 5.79.
+        The teacher's chances: test 2137/8512 (25%), wait 6375/8512 (75%).
+        The class's chances: cram 0, rest 21437/29792 (72%), accuse 8355/29792 (28%).
+        Those are the best mixes, but the learner may be leaning.
+
+      """
+    expect replies[4] == "  Type teacher or class, or else odds, key, help or quit.\n"
+    expect played(arguments, "teacher\n\ntest\n") == replies[0] + question + replies[5]
+  })
+}
