@@ -1060,3 +1060,38 @@ test "advice is given at the question of sides, and then I'm asked again" with s
     expect played(arguments, "teacher\n\ntest\n") == replies[0] + question + replies[5]
   })
 }
+
+test "every question takes any start of each word of advice, and is then asked again"
+    with scenarios {
+  set_time_limit(120s)
+  plan = Plan(Timetable.from_seed(3))
+  rival = each(Rival.all)
+  week = each(["class", "rest", "rest", "rest"], ["teacher", "wait", "wait", "wait"])
+  answered = each(0..=4)
+  with_game(() => {
+    arguments = "--weeks 1 --seed 3 --rival {rival.name}"
+    answers = week[..answered].map(answer => "{answer}\n").join("")
+    plain = played(arguments, answers)
+    lines = plain.lines()
+    at = lines.find_last_where(line => line.ends_with("?")) else panic("something was asked")
+    so_far = lines[..=at].join("\n")
+    question = if answered == 0 { "\n{lines[at]}" } else { Text(lines[at]) }
+
+    // At the question of sides, the odds are Monday's.
+    today = rules.Situation {
+      day: timetable.Day.all[max(answered - 1, 0)],
+      has_accusation: not so_far.contains("cries"),
+    }
+
+    for (word, advice) in [
+      ("odds", screens.odds(plan, today, rival)),
+      ("KEY", screens.answer_key(plan)),
+      ("Help", Text(screens.rules_text)),
+    ] {
+      for size in 1..=word.size {
+        expect played(arguments, "{answers}{word[..size]}\n")
+          == "{so_far}\n{advice}\n{question}{plain[so_far.size..]}"
+      }
+    }
+  })
+}
