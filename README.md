@@ -24,9 +24,11 @@ the teacher's average lead when both sides play their best. The teacher wins by 
 above par, and the class by holding the lead below it.
 
 Type a move or its first letter, or `odds` (today's payoff table and its solution), `key`, `help` or
-`quit`. The usual rival is the *solver*, which plays the best mix. No way of playing beats par
-against it on average, even if you know its chances and choose when to quit, so a win takes some
-luck. A good grade takes being hard to read.
+`quit`. Those four work when you're asked your side too, and there the odds are Monday's.
+
+The usual rival is the *solver*, which plays the best mix. No way of playing beats par against it on
+average, even if you know its chances and choose when to quit, so a win takes some luck. A good
+grade takes being hard to read.
 
 Press Enter on an empty line to play your last move again, even if you made it in an earlier week.
 It counts as if you had typed it, so it can't accuse twice in one week.

@@ -40,7 +40,7 @@ fn run(options: Options) {
   } else {
     Console.print("THE SURPRISE EXAM\n\n{screens.rules_text}\n\n{lessons}")
     if options.rival is :learner { Console.print("\n{screens.learner_notice}") }
-    side = options.side else (player.ask_side() catch player.Quit(_) { return })
+    side = options.side else (player.ask_side(plan, options.rival) catch player.Quit(_) { return })
     term.play(plan, side, options.rival, seed, options.weeks)
   }
 

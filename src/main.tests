@@ -832,7 +832,7 @@ test "an empty line is a wrong answer until I've moved, and choosing a side isn'
     expect class.contains("You win! You beat par by 3.79.")
 
     teacher = expect_repeats("--weeks 2 --seed 7", "\nt\n\nt\n\n", "oops\nt\noops\nt\nt\n", "test")
-    expect teacher.count("  Type teacher, class or quit.\n") == 1
+    expect teacher.count("  Type teacher or class, or else odds, key, help or quit.\n") == 1
     expect teacher.count("  Type test or wait, or else odds, key, help or quit.\n") == 1
     expect teacher.contains("The class wins. You missed par by 6.59.")
   })

@@ -32,11 +32,19 @@ fn ask(question: Str) -> Answer {
   answer
 }
 
-pub fn ask_side() -> Side {
+// The reply at any question to an answer that isn't one of its `choices`.
+fn advice(answer: Answer, choices: Str, plan: Plan, today: Situation, rival: Rival) -> Text {
+  if means(answer, "odds") { return screens.odds(plan, today, rival) }
+  if means(answer, "key") { return screens.answer_key(plan) }
+  if means(answer, "help") { return screens.rules_text }
+  "  Type {choices}, or else odds, key, help or quit."
+}
+
+pub fn ask_side(plan: Plan, rival: Rival) -> Side {
   loop {
     answer = ask("\nWill you play the teacher or the class?")
     if Side.all.first_where(side => means(answer, side.name)) is some(side) { return side }
-    Console.print("  Type teacher, class or quit.")
+    Console.print(advice(answer, "teacher or class", plan, rules.week_start, rival))
   }
 }
 
@@ -71,10 +79,7 @@ pub fn ask_move(plan: Plan, today: Situation, side: Side, rival: Rival, last_mov
         return move
       }
       some(:accuse) => Console.print("  You've spent this week's accusation.")
-      _ if means(answer, "odds") => Console.print(screens.odds(plan, today, rival))
-      _ if means(answer, "key") => Console.print(screens.answer_key(plan))
-      _ if means(answer, "help") => Console.print(screens.rules_text)
-      else => Console.print("  Type {choices}, or else odds, key, help or quit.")
+      else => Console.print(advice(answer, choices, plan, today, rival))
     }
   }
 }
