@@ -60,8 +60,8 @@ None.
   is passed over if that move is at most one percentage point above its best chance.
 - The grade compares you with 100 computers that play the best mix for as many weeks. It's an A if
   you're at least as hard to read as 50 of them, a B for 25, a C for 10, a D for 1, and else an F.
-  That's measured by what habits cost and not by how regular they are. So unless its tell stands
-  out, a class that always rests can get an A in a short term where resting was mostly right.
+  Rule 15 may then lower it to a C. The rank goes by what habits cost and not by how regular they
+  are, so a class that always rests can get an A in a short term, if its tell doesn't stand out.
 - Before each week, the learner leans toward the report card's reply in each situation: by 1/5 for
   each time that it has come up, and by 4/5 at most. Its best mix shares what's left. Of replies
   that are as good, it takes the one that the question lists first.

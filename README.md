@@ -103,7 +103,8 @@ words that you type, counting your habits, and putting the results into words an
   question lists first.
 - A tell that stands out, with its move made three times or more, never comes with an A or a B. A
   tell is put down to luck exactly when it doesn't stand out and the grade is A, B or C. Finding the
-  tell and your rank, and working out whether it stands out, are only tested.
+  tell and your rank, working out whether it stands out, and putting the card together from them are
+  only tested.
 - Over an average week, the best mix gets par or better, on either side, whatever chances its
   opponent has for each situation. So you can't beat par on average against the solver, and the
   learner can't against your best mix. This rests on the check below.
