@@ -1,4 +1,4 @@
-// What claims mean by the teacher's average lead, when one side draws from mixes and its rival
+// What claims mean by the teacher's average lead, when one side draws from mixes and its opponent
 // replies as it likes. Nothing here is ever run.
 part proofs/best_play
 
@@ -33,7 +33,7 @@ pub spec fn DayGame.lead(self, one: Move, other: Move) -> Ratio {
 
 // The lead after each move that could meet this reply.
 pub spec fn DayGame.leads(self, reply: Move) -> [Ratio] {
-  @today.moves(reply.side.rival()).map(move => @lead(move, reply))
+  @today.moves(reply.side.opponent()).map(move => @lead(move, reply))
 }
 
 pub spec fn DayGame.average_lead(self, mix: Mix, reply: Move) -> Ratio {
@@ -41,10 +41,10 @@ pub spec fn DayGame.average_lead(self, mix: Mix, reply: Move) -> Ratio {
   mix.mean(@leads(reply))
 }
 
-// Whether this side's mix gets it `lead` or better, whatever its rival replies.
+// Whether this side's mix gets it `lead` or better, whatever its opponent replies.
 pub spec fn DayGame.secures(self, side: Side, mix: Mix, lead: Ratio) -> Bool {
   opaque
-  mix.weights.size == @today.moves(side).size and every reply in @today.moves(side.rival()) {
+  mix.weights.size == @today.moves(side).size and every reply in @today.moves(side.opponent()) {
     is_as_good(side, @average_lead(mix, reply), lead)
   }
 }
@@ -63,14 +63,15 @@ pub spec fn day_game(timetable: Timetable, today: Situation, outlook: Outlook) -
 
 pub type Replies = Map<Situation, Move>
 
-// A week in which `side` draws by `strategy`, and its rival makes `replies`.
+// A week in which `side` draws by `strategy`, and its opponent makes `replies`.
 pub spec data Matchup { timetable: Timetable, side: Side, strategy: Strategy, replies: Replies }
 
-// Where the replies have no move that the rival may make, it makes the one that's always allowed.
+// Where the replies have no move that the opponent may make, it makes the one that's always
+// allowed.
 pub spec fn Matchup.reply(self, today: Situation) -> Move {
-  claim today.moves(@side.rival()).has(result)
+  claim today.moves(@side.opponent()).has(result)
 
-  if @replies.get(today) is some(move) and today.moves(@side.rival()).has(move) { return move }
+  if @replies.get(today) is some(move) and today.moves(@side.opponent()).has(move) { return move }
   if @side is :teacher { :rest } else { :test }
 }
 
@@ -90,19 +91,19 @@ pub spec fn Matchup.lead_from(self, today: Situation) -> Ratio {
 
 pub spec fn Matchup.lead(self) -> Ratio { @lead_from(rules.week_start) }
 
-// A week in which `side` draws by `strategy`, and its rival draws too, by `chances`.
+// A week in which `side` draws by `strategy`, and its opponent draws too, by `chances`.
 pub spec data Contest { timetable: Timetable, side: Side, strategy: Strategy, chances: Strategy }
 
-// Whether the rival has a chance for each of its moves, in every situation.
+// Whether the opponent has a chance for each of its moves, in every situation.
 pub spec fn Contest.is_complete(self) -> Bool {
   every today in rules.situations {
-    @chances.get(today) is some(mix) and mix.weights.size == today.moves(@side.rival()).size
+    @chances.get(today) is some(mix) and mix.weights.size == today.moves(@side.opponent()).size
   }
 }
 
 // The average lead for each move that could meet this side's mix.
 pub spec fn DayGame.average_leads(self, side: Side, mix: Mix) -> [Ratio] {
-  @today.moves(side.rival()).map(reply => @average_lead(mix, reply))
+  @today.moves(side.opponent()).map(reply => @average_lead(mix, reply))
 }
 
 pub spec fn Contest.lead_from(self, today: Situation) -> Ratio {

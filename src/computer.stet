@@ -6,6 +6,7 @@ import ./plan { Plan }
 import ./ratio { Ratio }
 import ./rules { Move, Side, Situation }
 
+// The kind of computer, as `--rival` names it. The other side of the table is an *opponent*.
 pub type Rival = solver | learner
 
 const max_fifths = 4
@@ -34,7 +35,7 @@ spec fn is_learned(lean: Lean?, plan: Plan, habits: Habits, today: Situation) ->
 
 // The computer that faces a player with these habits.
 pub fn Computer.new(rival: Rival, plan: Plan, habits: Habits) -> Computer uses nothing {
-  claim result.rival == rival and result.side == habits.side.rival()
+  claim result.rival == rival and result.side == habits.side.opponent()
   claim if rival is :learner {
     every today in rules.situations { is_learned(result.lean(today), plan, habits, today) }
   }
@@ -44,7 +45,7 @@ pub fn Computer.new(rival: Rival, plan: Plan, habits: Habits) -> Computer uses n
     :learner => study(plan, habits)
   }
 
-  Computer { rival, side: habits.side.rival(), leans }
+  Computer { rival, side: habits.side.opponent(), leans }
 }
 
 fn study(plan: Plan, habits: Habits) -> Map<Situation, Lean> {

@@ -49,8 +49,9 @@ test "the solver has its best mixes whatever it has seen, and so has a learner t
   weeks: List<Picks>,
 ) {
   plan = Plan(Timetable.from_seed(7))
-  expect Computer(:solver, plan, habits_of(side, weeks)).mixes(plan) == plan.strategy(side.rival())
-  expect Computer(:learner, plan, Habits(side)).mixes(plan) == plan.strategy(side.rival())
+  expect Computer(:solver, plan, habits_of(side, weeks)).mixes(plan)
+    == plan.strategy(side.opponent())
+  expect Computer(:learner, plan, Habits(side)).mixes(plan) == plan.strategy(side.opponent())
 }
 
 test "the learner's chances are the model's" (
@@ -63,9 +64,9 @@ test "the learner's chances are the model's" (
   replies = habits.exploit(plan).replies
   for today, mix in Computer(:learner, plan, habits).mixes(plan) {
     sightings = model.counts(side, weeks.map(picks => picked_week(picks).turns), today).sum()
-    reply = today.moves(side.rival()).find(replies[today]) else panic("a reply is allowed")
+    reply = today.moves(side.opponent()).find(replies[today]) else panic("a reply is allowed")
     expect List.filled_by(mix.weights.size, at => mix.chance(at))
-      == model.leaned(plan.mix(today, side.rival()), sightings, reply)
+      == model.leaned(plan.mix(today, side.opponent()), sightings, reply)
   }
 }
 

@@ -11,7 +11,7 @@ fn stubborn(plan: Plan, move: Move, weeks: Int) -> Habits {
     var week = Week.new()
     while week.today is some(today) {
       mine = if today.allows(move) { move } else { today.moves(move.side)[0] }
-      week.play(Turn.of(mine, plan.draw(today, move.side.rival(), edit dice)))
+      week.play(Turn.of(mine, plan.draw(today, move.side.opponent(), edit dice)))
     }
 
     habits.record(week)

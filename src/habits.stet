@@ -1,4 +1,4 @@
-// How often one side made each move, and the most that a rival who knew that could make of it.
+// How often one side made each move, and the most that an opponent who knew that could make of it.
 import ./best_play { DayGame, Matchup, Replies, day_game, is_as_good }
 import ./fraction { Fraction }
 import ./mix { Mix }
@@ -31,11 +31,11 @@ fn Habits.strategy(self, plan: Plan) -> Strategy {
   })
 }
 
-// A rival's best moves, the teacher's lead in an average week of them, and how much more than par
-// that gains the rival.
+// An opponent's best moves, the teacher's lead in an average week of them, and how much more than
+// par that gains the opponent.
 pub data Exploit { replies: Replies, lead: Fraction, gain: Fraction }
 
-// Whether the exploit's replies reach its lead, and no others do better for the rival.
+// Whether the exploit's replies reach its lead, and no others do better for the opponent.
 spec fn Exploit.is_best(self, timetable: Timetable, side: Side, strategy: Strategy) -> Bool {
   @lead.equals(Matchup { timetable, side, strategy, replies: @replies }.lead())
     and every replies: Replies {
@@ -43,7 +43,7 @@ spec fn Exploit.is_best(self, timetable: Timetable, side: Side, strategy: Strate
     }
 }
 
-// A rival's move, and the teacher's average lead from then on.
+// An opponent's move, and the teacher's average lead from then on.
 data Reply { move: Move, lead: Fraction }
 
 fn try_reply(
@@ -54,13 +54,13 @@ fn try_reply(
   outlook: Outlook,
 ) -> Reply {
   spec game = day_game(timetable, today, outlook)
-  claim mix.weights.size == today.moves(reply.side.rival()).size
+  claim mix.weights.size == today.moves(reply.side.opponent()).size
   claim result.move == reply and result.lead.equals(game.average_lead(mix, reply))
 
-  leads = today.moves(reply.side.rival())
+  leads = today.moves(reply.side.opponent())
     .map(move => lead_from(timetable, today, Turn.of(move, reply), outlook))
   spec values = leads.map(lead => lead.value())
-  prove every at, move in today.moves(reply.side.rival()) {
+  prove every at, move in today.moves(reply.side.opponent()) {
     values[at].equals(game.lead(move, reply))
   }
 
@@ -70,7 +70,7 @@ fn try_reply(
 }
 
 spec fn Reply.is_best(self, game: DayGame, side: Side, mix: Mix) -> Bool {
-  game.today.moves(side.rival()).has(@move)
+  game.today.moves(side.opponent()).has(@move)
     and @lead.equals(game.average_lead(mix, @move))
     and game.secures(side, mix, @lead.value())
 }
@@ -86,8 +86,8 @@ fn best_reply(
   spec game = day_game(timetable, today, outlook)
   claim result.is_best(game, side, mix)
 
-  rival = side.rival()
-  moves = today.moves(rival)
+  opponent = side.opponent()
+  moves = today.moves(opponent)
   var best = try_reply(timetable, today, mix, moves[0], outlook)
   for at in 1..moves.size {
     invariant moves.has(best.move) and best.lead.equals(game.average_lead(mix, best.move))
@@ -96,7 +96,7 @@ fn best_reply(
     }
 
     reply = try_reply(timetable, today, mix, moves[at], outlook)
-    if rival.gain(reply.lead).exceeds(rival.gain(best.lead)) { best = reply }
+    if opponent.gain(reply.lead).exceeds(opponent.gain(best.lead)) { best = reply }
   }
 
   best
@@ -140,7 +140,7 @@ fn best_replies(plan: Plan, side: Side, strategy: Strategy) -> Exploit {
   }
 
   lead = outlook[rules.week_start]
-  Exploit { replies, lead, gain: side.rival().gain(lead.minus(plan.par())) }
+  Exploit { replies, lead, gain: side.opponent().gain(lead.minus(plan.par())) }
 }
 
 pub fn Habits.exploit(self, plan: Plan) -> Exploit {
@@ -149,7 +149,7 @@ pub fn Habits.exploit(self, plan: Plan) -> Exploit {
   best_replies(plan, @side, @strategy(plan))
 }
 
-// The best rival against the habit in this one situation, if all the others were perfect.
+// The best opponent against the habit in this one situation, if all the others were perfect.
 fn Habits.exploit_alone(self, plan: Plan, situation: Situation) -> Exploit {
   var strategy = plan.strategy(@side)
   if @seen(situation) is some(habit) { strategy[situation] = habit }
@@ -162,14 +162,14 @@ pub fn Habits.cost_of(self, plan: Plan, situation: Situation) -> Fraction {
 }
 
 // The position of the move that's most to blame for a habit's cost. A class can overdo two moves,
-// and the one that it overdid more may be what held its rival back. So each is judged by what it
-// gives the rival, compared with the move that was neglected.
+// and the one that it overdid more may be what held its opponent back. So each is judged by what it
+// gives the opponent, compared with the move that was neglected.
 pub fn Habits.culprit(self, plan: Plan, today: Situation) -> Size {
   habit = @seen(today) else panic("only a habit that was seen costs anything")
   best = plan.mix(today, @side)
   reply = @exploit_alone(plan, today).replies[today]
   gains =
-    today.moves(@side).map(move => @side.rival().gain(plan.lead_of(today, Turn.of(move, reply))))
+    today.moves(@side).map(move => @side.opponent().gain(plan.payoff(today, Turn.of(move, reply))))
   excess = List.filled_by(gains.size, at => habit.chance(at).minus(best.chance(at)))
 
   var neglected = 0

@@ -63,7 +63,7 @@ fn picked_week(picks: [(u8, u8)]) -> Week {
   week
 }
 
-test "the rival faces the moves that I made, or the best mix where I made none" (
+test "the opponent faces the moves that I made, or the best mix where I made none" (
   side: Side,
   picks: List<[(u8, u8); 5]>,
 ) {
@@ -98,7 +98,7 @@ test "the replies gain what's reported, and nothing gains more" (
   exploit = habits.exploit(plan)
   mine = habits.strategy(plan)
   replies = Map.of(rules.situations, situation => {
-    moves = situation.moves(side.rival())
+    moves = situation.moves(side.opponent())
     at = moves.find(exploit.replies[situation]) else panic("a reply has to be allowed")
     (situation, Mix.only(at, moves.size))
   })

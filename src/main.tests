@@ -181,7 +181,7 @@ test "a game looks the same whatever is sealed, until I've moved" with scenarios
   sealed = each(Move.all)
   (seed, twin) = twin_seeds(sealed)
   with_game(() => {
-    arguments = "--side {sealed.side.rival().name} --weeks 1 --seed"
+    arguments = "--side {sealed.side.opponent().name} --weeks 1 --seed"
     advice = "odds\nkey\nhelp\npeek\n"
     expect played("{arguments} {seed}", advice).trim_suffix("{seed}.\n")
       == played("{arguments} {twin}", advice).trim_suffix("{twin}.\n")

@@ -131,13 +131,13 @@ pub fn leaned(best: Mix, sightings: Int, reply: Size) -> List<Fraction> {
   })
 }
 
-// The skill and the luck of these turns for one side, against a rival with these chances. `best`
-// holds the teacher's and the class's best mixes.
+// The skill and the luck of these turns for one side, against an opponent with these chances.
+// `best` holds the teacher's and the class's best mixes.
 pub fn skill_and_luck(
   timetable: Timetable,
   best: (Strategy, Strategy),
   side: Side,
-  rival: Strategy,
+  opponent: Strategy,
   turns: [Turn],
 ) -> (Fraction, Fraction) {
   var skill = Fraction(0), luck = Fraction(0)
@@ -150,7 +150,12 @@ pub fn skill_and_luck(
     made.1[today] = Mix.only(columns.find(turn.class) else panic("it's allowed"), columns.size)
 
     var faced = copy made
-    if side is :teacher { faced.1[today] = rival[today] } else { faced.0[today] = rival[today] }
+    if side is :teacher {
+      faced.1[today] = opponent[today]
+    } else {
+      faced.0[today] = opponent[today]
+    }
+
     average = lead(timetable, faced.0, faced.1, day, can_accuse)
     skill = skill.plus(average).minus(lead(timetable, best.0, best.1, day, can_accuse))
     luck = luck.plus(lead(timetable, made.0, made.1, day, can_accuse)).minus(average)
@@ -166,8 +171,8 @@ pub fn stands_out(k: i128, n: i128, tickets: i128, total: i128) -> Bool {
   over > 0 and 4 * over * over > 25 * n * tickets * (total - tickets)
 }
 
-// Whether some rival can bring about `target`, if `side` only makes moves that `strategy` gives a
-// chance, starting on the morning of `day`.
+// Whether some opponent can bring about `target`, if `side` only makes moves that `strategy` gives
+// a chance, starting on the morning of `day`.
 pub fn can_reach(
   side: Side,
   strategy: Strategy,

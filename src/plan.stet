@@ -120,8 +120,8 @@ pub spec fn Plan.to_come(self, morning: Situation?) -> Ratio {
   expected(@outlook, today)
 }
 
-// The lead that a turn gains from today on, with best play after today.
-pub fn Plan.lead_of(self, today: Situation, turn: Turn) -> Fraction {
+// A turn's entry in the day's table: its points, plus what best play is worth after today.
+pub fn Plan.payoff(self, today: Situation, turn: Turn) -> Fraction {
   spec score = rules.score(@timetable, today.day, turn)
   claim result.equals(ratio.whole(score.teacher - score.class).plus(@to_come(today.after(turn))))
 
@@ -148,7 +148,7 @@ pub fn Plan.strategy(self, side: Side) -> Strategy {
     Matchup { timetable: @timetable, side, strategy: result, replies }.is_secured(@outlook)
   }
 
-  // Nor does a rival who draws, whatever its chances are. The learner is such a rival in each week.
+  // Nor does an opponent who draws, whatever its chances are. The learner is one, in each week.
   claim every chances: Strategy {
     week = Contest { timetable: @timetable, side, strategy: result, chances }
     if week.is_complete() { is_as_good(side, week.lead(), @par().value()) }

@@ -112,13 +112,13 @@ fn Tell.description(self) -> Text {
 }
 
 fn summary(plan: Plan, habits: Habits, exploit: Exploit) -> Text {
-  rival = habits.side.rival()
+  opponent = habits.side.opponent()
   if exploit.gain == Fraction(0) {
-    return "A {rival.name} that knew all your habits could still have done no better than par."
+    return "A {opponent.name} that knew all your habits could still have done no better than par."
   }
 
   """
-    A {rival.name} that knew your habits and made those replies would gain {exploit.gain.decimal()} a week
+    A {opponent.name} that knew your habits and made those replies would gain {exploit.gain.decimal()} a week
     on you: the lead would average {exploit.lead.decimal()}, where par is {plan.par().decimal()}.
     """
 }

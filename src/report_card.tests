@@ -47,9 +47,9 @@ test "habits after the accusation have their own row, cost and tell" {
     .contains("on Thursday* you chose to test 3 times in 3.\nThe best mix does that 30% of")
 }
 
-test "the tell is the move that the rival feeds on, and not the one that holds it back" {
-  // The best mix is to cram 46% of the time and otherwise rest, so a rival would test. Accusing is
-  // overdone by more than resting is, but it's what catches that test.
+test "the tell is the move that the opponent feeds on, and not the one that holds it back" {
+  // The best mix is to cram 46% of the time and otherwise rest, so an opponent would test. Accusing
+  // is overdone by more than resting is, but it's what catches that test.
   habits =
     habits_of(:class, [[(:test, :rest)], [(:test, :rest)], [(:test, :rest)], [(:test, :accuse)]])
   expect text(Plan(Timetable.from_seed(972)), habits, 4)
@@ -100,8 +100,8 @@ test "no move is better to cut down on than the tell's" (
   expect overdone.has(named)
   [one, other] = overdone else return
 
-  // Giving the named move's excess to the third move takes more from a best rival than giving the
-  // other's would, or as much.
+  // Giving the named move's excess to the third move takes more from a best opponent than giving
+  // the other's would, or as much.
   var class = plan.strategy(:class)
   class[today] = habit
   expect model.best_teachers(timetable, class).any(teacher => {
@@ -167,7 +167,7 @@ fn Term.reading(self) -> Reading {
     while week.today is some(today) {
       is_quirk = today.day == @day and today.allows(@quirk)
       mine = if is_quirk { @quirk } else { plan.draw(today, side, edit dice) }
-      week.play(Turn.of(mine, plan.draw(today, side.rival(), edit dice)))
+      week.play(Turn.of(mine, plan.draw(today, side.opponent(), edit dice)))
     }
 
     habits.record(week)

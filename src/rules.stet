@@ -6,7 +6,7 @@ pub const stake = 5  // What an accusation wins if it's right, and loses if it's
 
 pub type Side = teacher | class
 
-pub fn Side.rival(self) -> Side {
+pub fn Side.opponent(self) -> Side {
   claim result != self
 
   if self is :teacher { :class } else { :teacher }

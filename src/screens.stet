@@ -234,7 +234,7 @@ pub fn verdict(plan: Plan, player: Side, score: Score, weeks: Int, term_weeks: I
       "You win! You beat par by {margin.decimal()}."
     }
   } else if Fraction(0).exceeds(margin) {
-    "The {player.rival().name} wins. You missed par by {margin.negated().decimal()}."
+    "The {player.opponent().name} wins. You missed par by {margin.negated().decimal()}."
   } else {
     "It's a draw: you finished exactly on par."
   }

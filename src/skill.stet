@@ -42,13 +42,13 @@ pub fn Split.plus(self, other: Split) -> Split {
 fn of_turn(plan: Plan, computer: Computer, today: Situation, turn: Turn) -> Split {
   spec score = rules.score(plan.timetable, today.day, turn)
   spec entry = ratio.whole(score.teacher - score.class).plus(plan.to_come(today.after(turn)))
-  claim result.is_margin(computer.side.rival(), entry, plan.to_come(today))
+  claim result.is_margin(computer.side.opponent(), entry, plan.to_come(today))
 
-  player = computer.side.rival()
+  player = computer.side.opponent()
   entries =
-    today.moves(computer.side).map(move => plan.lead_of(today, Turn.of(move, turn.move_of(player))))
+    today.moves(computer.side).map(move => plan.payoff(today, Turn.of(move, turn.move_of(player))))
   average = computer.mix(plan, today).average(entries)
-  made = plan.lead_of(today, turn)
+  made = plan.payoff(today, turn)
   split = Split {
     skill: player.gain(average.minus(plan.value(today))),
     luck: player.gain(made.minus(average)),
@@ -58,16 +58,16 @@ fn of_turn(plan: Plan, computer: Computer, today: Situation, turn: Turn) -> Spli
   split
 }
 
-// The lead that these turns of a week have scored for the teacher.
-pub spec fn lead_of(plan: Plan, turns: [Turn]) -> Int {
+// The lead that these turns of a week have scored for the teacher, not counting what's to come.
+pub spec fn scored_lead(plan: Plan, turns: [Turn]) -> Int {
   rules.points(plan.timetable, turns, :teacher) - rules.points(plan.timetable, turns, :class)
 }
 
 pub fn of_week(plan: Plan, computer: Computer, week: Week) -> Split {
   require week.today is none
-  claim result.explains(plan, computer.side.rival(), lead_of(plan, week.turns), 1)
+  claim result.explains(plan, computer.side.opponent(), scored_lead(plan, week.turns), 1)
 
-  spec player = computer.side.rival()
+  spec player = computer.side.opponent()
   spec par = plan.to_come(rules.week_start)
   var total = Split(), replay = Week.new()
   for at, turn in week.turns {
@@ -75,18 +75,18 @@ pub fn of_week(plan: Plan, computer: Computer, week: Week) -> Split {
     invariant replay.turns == week.turns[..at]
     invariant total.is_margin(
       player,
-      ratio.whole(lead_of(plan, replay.turns)).plus(plan.to_come(replay.today)),
+      ratio.whole(scored_lead(plan, replay.turns)).plus(plan.to_come(replay.today)),
       par,
     )
 
     today = replay.today else panic("only a week's last turn is the exam")
     day = of_turn(plan, computer, today, turn)
     spec earlier = total
-    spec lead = lead_of(plan, replay.turns)
+    spec lead = scored_lead(plan, replay.turns)
     spec score = rules.score(plan.timetable, today.day, turn)
     total = total.plus(day)
     replay.play(turn)
-    prove lead_of(plan, replay.turns) == lead + score.teacher - score.class
+    prove scored_lead(plan, replay.turns) == lead + score.teacher - score.class
     proof days_add_up(
       earlier,
       day,

@@ -48,7 +48,7 @@ fn take_move(plan: Plan, side: Side, rival: Rival, today: Situation, edit seat: 
     }
   }
 
-  Console.print(screens.morning(plan.timetable, today.day, side.rival()))
+  Console.print(screens.morning(plan.timetable, today.day, side.opponent()))
   moves = today.moves(side)
   if moves.size == 1 { return moves[0] }
   :player(last_move) = seat else return stand_in_move(plan, side, today)
@@ -101,7 +101,7 @@ fn play_day(
   claim take_move.calls.size == 1
   claim before take_move(shown, mover, rival, day, seated) {
     identical(shown, plan)
-      and mover == computer.side.rival()
+      and mover == computer.side.opponent()
       and rival == computer.rival
       and day == today
       and seated == old seat
@@ -120,14 +120,15 @@ fn play_day(
 
   // The player's move is played too.
   claim if succeeds {
-    last take_move returned move and result.move_of(computer.side.rival()) == move
+    last take_move returned move and result.move_of(computer.side.opponent()) == move
   }
 
   claim if succeeds { today.allows(result.teacher) and today.allows(result.class) }
   claim if fails player.Quit(_) { today.day is :monday }
 
   sealed = computer.draw(plan, today, edit dice)
-  turn = Turn.of(sealed, take_move(plan, computer.side.rival(), computer.rival, today, edit seat))
+  turn =
+    Turn.of(sealed, take_move(plan, computer.side.opponent(), computer.rival, today, edit seat))
   show_turn(plan, computer, today, turn)
   turn
 }
@@ -212,7 +213,7 @@ spec fn week_points(timetable: Timetable, finished: Week?, side: Side) -> Int {
 
 pub fn play(plan: Plan, side: Side, rival: Rival, seed: Int, weeks: Int) {
   claim before play_week(used, computer, _, _) {
-    identical(used, plan) and computer.side == side.rival() and computer.rival == rival
+    identical(used, plan) and computer.side == side.opponent() and computer.rival == rival
   }
 
   // Each week's computer is made from the plan and the habits, and those hold each of the
@@ -301,7 +302,7 @@ pub fn play(plan: Plan, side: Side, rival: Rival, seed: Int, weeks: Int) {
         side,
         score.teacher - score.class,
         finished,
-        skill.lead_of(plan, week.turns),
+        skill.scored_lead(plan, week.turns),
       )
     }
 

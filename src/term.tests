@@ -255,7 +255,7 @@ fn chance_of(plan: Plan, today: Situation, move: Move) -> Fraction {
 // The exact average margin of a player who quits after these turns. It plays the real term with
 // seeds that begin that way, until the endings that it has seen have all of the chance.
 fn margin_by_quitting(plan: Plan, side: Side, turns: [Turn]) -> Fraction {
-  computer = side.rival()
+  computer = side.opponent()
   var seen = Set<List<Turn>>(), covered = Fraction(0), average = Fraction(0)
   for seed in 0..100_000 {
     var dice = random.stream(seed, 1)
@@ -286,7 +286,7 @@ fn best_margin(plan: Plan, side: Side, week: Week) -> Fraction {
   if today.day is :friday { return best }
   for move in today.moves(side) {
     var average = Fraction(0)
-    for reply in today.moves(side.rival()) {
+    for reply in today.moves(side.opponent()) {
       chance = chance_of(plan, today, reply)
       if chance == Fraction(0) { continue }
       var longer = copy week

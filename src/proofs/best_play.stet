@@ -18,7 +18,7 @@ proof fn better_day(side: Side, better: DayGame, worse: DayGame, mix: Mix, reply
   require better.improves_on(worse, side)
   claim is_as_good(side, better.average_lead(mix, reply), worse.average_lead(mix, reply))
 
-  prove every at, move in better.today.moves(reply.side.rival()) {
+  prove every at, move in better.today.moves(reply.side.opponent()) {
     is_as_good(side, better.leads(reply)[at], worse.leads(reply)[at])
   } by {
     better_turn(side, better, worse, move, reply)
@@ -111,10 +111,10 @@ proof fn secured_day(
   lead: Ratio,
 ) {
   require better.improves_on(worse, side), worse.secures(side, mix, lead)
-  require replies.weights.size == better.today.moves(side.rival()).size
+  require replies.weights.size == better.today.moves(side.opponent()).size
   claim is_as_good(side, replies.mean(better.average_leads(side, mix)), lead)
 
-  prove every at, reply in better.today.moves(side.rival()) {
+  prove every at, reply in better.today.moves(side.opponent()) {
     is_as_good(side, better.average_leads(side, mix)[at], lead)
   } by {
     better_day(side, better, worse, mix, reply)
@@ -123,7 +123,7 @@ proof fn secured_day(
   mean_meets(side, replies, better.average_leads(side, mix), lead)
 }
 
-// Mixes that secure the outlook on each day also secure it against a rival who draws.
+// Mixes that secure the outlook on each day also secure it against an opponent who draws.
 pub proof fn Contest.is_secured(self, outlook: Outlook, today: Situation) {
   require @is_complete(), rules.situations.has(today)
   require every situation in rules.situations {
