@@ -1,0 +1,71 @@
+// The computer's chances, and the secrecy of what it draws.
+import random
+import server/scenarios
+import /src/main { played, with_game }
+import /src/fraction { Fraction }
+import /src/plan { Plan }
+import /src/rules { Move }
+import /src/timetable { Timetable }
+
+// Two seeds with one timetable, on whose first Monday the computer draws this move and another.
+fn twin_seeds(move: Move) -> (Int, Int) {
+  var earlier = Map<Timetable, Int>()
+  for seed in 0..100_000 {
+    lessons = Timetable.from_seed(seed)
+    twin = earlier.get_or_insert(lessons, seed)
+    if twin == seed { continue }
+    draws = [seed, twin].map(one => {
+      var dice = random.stream(one, 1)
+      Plan(lessons).draw(rules.week_start, move.side, edit dice)
+    })
+
+    if draws[0] == move and draws[1] != move { return (seed, twin) }
+  }
+
+  panic("so many seeds have such twins")
+}
+
+test "the chances that are printed add up to exactly one" (seed: Int) with scenarios {
+  set_time_limit(120s)
+  with_game(() => {
+    output = played("--side teacher --weeks 2 --seed {seed}", "odds\nwait\n".repeat(8))
+    lines = output.lines().filter_map(line => line.cut_text("chances: ").1)
+    expect lines.size == 8 * 3
+    for line in lines {
+      var total = Fraction(0)
+      for part in line.trim_suffix(".").split_text(", ") {
+        (top, bottom) = (part.words().get(1) else panic("a chance follows its move")).cut('/')
+        numerator = top.to_int() else panic("it's a number")
+        denominator = (bottom else "1").to_int() else panic("it's a number")
+        total = total.plus(Fraction(numerator, denominator))
+      }
+
+      expect total == Fraction(1)
+    }
+  })
+}
+
+test "the computer's choice doesn't depend on mine" (seed: Int) with scenarios {
+  set_time_limit(120s)
+  with_game(() => {
+    arguments = "--side class --weeks 1 --seed {seed}"
+    had_exam = ["c", "r", "a"].map(move => not played(arguments, move).contains("Tuesday: "))
+    expect had_exam[0] == had_exam[1] and had_exam[1] == had_exam[2]
+  })
+}
+
+test "a game looks the same whatever is sealed, until I've moved" with scenarios {
+  sealed = each(Move.all)
+  (seed, twin) = twin_seeds(sealed)
+  with_game(() => {
+    arguments = "--side {sealed.side.opponent().name} --weeks 1 --seed"
+    advice = "odds\nkey\nhelp\npeek\n"
+    expect played("{arguments} {seed}", advice).trim_suffix("{seed}.\n")
+      == played("{arguments} {twin}", advice).trim_suffix("{twin}.\n")
+
+    // The choices really were different.
+    moved = if sealed.side is :teacher { "rest\n" } else { "wait\n" }
+    expect played("{arguments} {seed}", moved).cut_text("chances: ").0
+      != played("{arguments} {twin}", moved).cut_text("chances: ").0
+  })
+}
