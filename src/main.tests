@@ -20,6 +20,14 @@ test "a wrong option is refused" with scenarios {
   })
 }
 
+test "a term of no weeks is refused by its option's name, before anything is played"
+    with scenarios {
+  with_game(() => {
+    refused = run_command("--side teacher --weeks 0 --seed 7", input: "test\n")
+    expect refused.exit_code == 2 and refused.stdout == "" and refused.stderr.contains("--weeks")
+  })
+}
+
 test "the solver is the default rival, and the key is the same for both" with scenarios {
   with_game(() => {
     arguments = "--side teacher --weeks 3 --seed 7"

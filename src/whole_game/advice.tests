@@ -54,6 +54,37 @@ test "the key shows the timetable, each day's mixes and the chances for the exam
   })
 }
 
+test "the key alone never names the learner" with scenarios {
+  with_game(() => {
+    expect played("--seed 0 --key --rival learner", "") == """
+      This term's timetable:
+        Day        Subject    Surprise  Fatigue
+        Monday     Latin            10        5
+        Tuesday    Chemistry        11        3
+        Wednesday  History           8        4
+        Thursday   Poetry            6        5
+        Friday     Logic             0        -
+
+      The answer key, worked backward from Friday:
+        Day         Teacher's best mix  Class's best mix      Lead to come
+        Friday      test 100%           rest 100%                     0.00
+        Thursday*   test 45%, wait 55%  cram 55%, rest 45%            2.73
+        Thursday    test 31%, wait 69%  rest 62%, accuse 38%          1.88
+        Wednesday*  test 33%, wait 67%  cram 44%, rest 56%            4.48
+        Wednesday   test 31%, wait 69%  rest 68%, accuse 32%          3.78
+        Tuesday*    test 21%, wait 79%  cram 47%, rest 53%            5.88
+        Tuesday     test 21%, wait 79%  cram 52%, rest 48%            5.32
+        Monday      test 27%, wait 73%  rest 77%, accuse 23%          6.59
+        * with the accusation already spent
+      With best play the exam falls on Mon 27%, Tue 16%, Wed 18%, Thu 15%, Fri 24%,
+      and the teacher leads by exactly 449360/68207 a week on average.
+
+      To play this term again, use --seed 0.
+
+      """
+  })
+}
+
 test "advice is given at the question of sides, and then I'm asked again" with scenarios {
   with_game(() => {
     arguments = "--weeks 1 --seed 7 --rival learner"

@@ -45,6 +45,18 @@ test "the chances that are printed add up to exactly one" (seed: Int) with scena
   })
 }
 
+test "a tiny chance is printed exactly, and isn't rounded to 0%" with scenarios {
+  with_game(() => {
+    expect played("--side teacher --weeks 1 --seed 2328", "test").contains("""
+        SURPRISE! The exam lands on a class that was resting. Teacher +6.
+        The class's chances: cram 0, rest 193376460809/193415617433 (>99%), accuse 39156624/193415617433 (<1%).
+      After 1 week: teacher 6, class 0. The lead is 6, and par is 6.00.
+
+      You win! You beat par by <0.01.
+      """)
+  })
+}
+
 test "the computer's choice doesn't depend on mine" (seed: Int) with scenarios {
   set_time_limit(120s)
   with_game(() => {

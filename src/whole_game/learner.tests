@@ -57,6 +57,67 @@ test "the learner punishes a teacher who always tests on Monday" with scenarios 
   })
 }
 
+test "the learner leans toward a move that its best mix never makes" with scenarios {
+  with_game(() => {
+    output = played("--side teacher --weeks 3 --seed 42 --rival learner", "odds\ntest\n\n\n")
+    expect output.ends_with("""
+        With best play today too, it's 6.14.
+        The teacher's chances: test 0, wait 1.
+        The class's chances: cram 0, rest 1, accuse 0.
+        Those are the best mixes, but the learner may be leaning.
+        Do you test or wait?
+        SURPRISE! The exam lands on a class that was resting. Teacher +6.
+        The class's chances: cram 0, rest 1, accuse 0.
+      After 1 week: teacher 6, class 0. The lead is 6, and par is 6.14.
+
+      --- Week 2 of 3 ---
+      Monday: Poetry (surprise 6, fatigue 5). The class has sealed its choice.
+        Do you test or wait?
+        You choose to test again.
+        SURPRISE! The exam lands on a class that was resting. Teacher +6.
+        The class's chances: cram 0, rest 4/5 (80%), accuse 1/5 (20%).
+        It had seen you here 1 time, and leaned 1/5 of the way to accuse.
+      After 2 weeks: teacher 12, class 0. The lead is 12, and par is 12.28.
+
+      --- Week 3 of 3 ---
+      Monday: Poetry (surprise 6, fatigue 5). The class has sealed its choice.
+        Do you test or wait?
+        You choose to test again.
+        SURPRISE! The exam lands on a class that was resting. Teacher +6.
+        The class's chances: cram 0, rest 3/5 (60%), accuse 2/5 (40%).
+        It had seen you here 2 times, and leaned 2/5 of the way to accuse.
+      After 3 weeks: teacher 18, class 0. The lead is 18, and par is 18.42.
+
+      The class wins. You missed par by 0.42.
+      Skill was worth -7.02 to you, and luck 6.60.
+
+      --- Report card for the teacher ---
+        Day         You chose  Best mix             Cost  Rival's reply
+        Monday      test 3     wait 100%           11.14  accuse
+        Tuesday     -          test 30%, wait 70%      -  rest
+        Tuesday*    -          test 31%, wait 69%      -  cram
+        Wednesday   -          test 27%, wait 73%      -  rest
+        Wednesday*  -          test 31%, wait 69%      -  cram
+        Thursday    -          test 23%, wait 77%      -  rest
+        Thursday*   -          test 29%, wait 71%      -  cram
+        * with the accusation already spent
+        Cost is what that habit alone gives away each week, to a rival who knows it.
+
+      A class that knew your habits and made those replies would gain 11.14 a week
+      on you: the lead would average -5.00, where par is 6.14.
+      Your biggest tell: on Monday you chose to test 3 times in 3.
+      The best mix does that 0% of the time.
+
+      Luck makes even the best mix look lopsided, so you're graded on a curve.
+      You were at least as hard to read as 2 of 100 computers that played that mix.
+      Grade: D. Rather too easy to read.
+
+      To play this term again, use --seed 42 --rival learner.
+
+      """)
+  })
+}
+
 test "the learner changes its reply as a class's habits change" with scenarios {
   with_game(() => {
     output = played(

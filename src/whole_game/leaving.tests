@@ -15,6 +15,38 @@ test "quitting, or the input's end, keeps only the weeks that have begun" with s
   })
 }
 
+test "leaving at the question of sides ends the game there, without the seed" with scenarios {
+  with_game(() => {
+    expect played("--weeks 8 --seed 7 --rival learner", "q\nteacher\n") == """
+      THE SURPRISE EXAM
+
+      The teacher must hold one exam a week. Each day both sides choose in secret:
+              rest               cram              accuse (once a week)
+        test  teacher +surprise  no points         class +5
+        wait  no points          teacher +fatigue  teacher +5
+      An exam that's left until Friday surprises nobody, and scores nothing.
+      Par is the teacher's average lead when both sides play their best. To win,
+      finish above it as the teacher, or below it as the class.
+      Type a move or its first letter. You can also type odds (today's payoff
+      table), key (the whole week's best mixes), help or quit.
+      An empty line plays your last move again.
+
+      This term's timetable:
+        Day        Subject    Surprise  Fatigue
+        Monday     Latin            10        5
+        Tuesday    History           8        2
+        Wednesday  Logic            12        2
+        Thursday   Geography         7        3
+        Friday     Biology           0        -
+
+      Your rival is a learner: it leans against the habits of your finished weeks.
+
+      Will you play the teacher or the class?
+
+      """
+  })
+}
+
 test "a week that I leave at Monday's question hasn't begun" with scenarios {
   with_game(() => {
     expect played("--side teacher --weeks 8 --seed 7", "test\nquit\n").contains("""

@@ -112,6 +112,46 @@ test "an empty line can't accuse twice in a week, but can in the next" with scen
   })
 }
 
+test "an empty line that ends in CR LF can't accuse twice either" with scenarios {
+  with_game(() => {
+    output = expect_repeats(
+      "--side class --weeks 2 --seed 3",
+      "a\r\n\r\nr\r\nr\r\nr\r\na\r\n\r\nc\r\n\r\n\r\n",
+      "a\na\nr\nr\nr\na\na\nc\n",
+      "",
+    )
+    expect output.count("  You've spent this week's accusation.\n") == 2
+    expect output.ends_with("""
+      After 2 weeks: teacher 10, class 0. The lead is 10, and par is 12.11.
+
+      You win! You beat par by 2.11.
+
+      --- Report card for the class ---
+        Day         You chose       Best mix              Cost  Rival's reply
+        Monday      accuse 2        cram 39%, rest 61%    4.31  wait
+        Tuesday     -               cram 19%, rest 81%       -  wait
+        Tuesday*    cram 1, rest 1  cram 11%, rest 89%     n/a  wait
+        Wednesday   -               rest 68%, accuse 32%     -  wait
+        Wednesday*  rest 1          cram 43%, rest 57%     n/a  wait
+        Thursday    -               rest 48%, accuse 52%     -  test
+        Thursday*   rest 1          cram 69%, rest 31%    2.43  test
+        * with the accusation already spent
+        Cost is what that habit alone gives away each week, to a rival who knows it.
+        n/a: a cost assumes the best mix on other days, and that never leads here.
+
+      A teacher that knew your habits and made those replies would gain 10.95 a week
+      on you: the lead would average 17.00, where par is 6.05.
+
+      Luck makes even the best mix look lopsided, so you're graded on a curve.
+      You were at least as hard to read as 4 of 100 computers that played that mix.
+      Grade: D. Rather too easy to read.
+
+      To play this term again, use --seed 3.
+
+      """)
+  })
+}
+
 test "the learner learns from the moves that I repeat" with scenarios {
   with_game(() => {
     output = expect_repeats(
