@@ -1,30 +1,8 @@
 import random
 import ./fraction { Fraction }
 import ./model
-import ./rules { Turn, Week }
+import ./samples { Picks, habits_of, picked_week, sample_plan, week_of }
 import ./timetable { Timetable }
-
-// Each pair picks a move for the teacher and one for the class. Most of them pick waiting, so that
-// the later days come up too.
-type Picks = [(u8, u8); 5]
-
-fn picked_week(picks: Picks) -> Week {
-  var week = Week.new()
-  for (one, other) in picks {
-    today = week.today else break
-    class = today.moves(:class)
-    teacher: Move = if one % 4 == 3 or today.day is :friday { :test } else { :wait }
-    week.play(Turn { teacher, class: class[Int(other) % class.size] })
-  }
-
-  week
-}
-
-fn habits_of(side: Side, weeks: [Picks]) -> Habits {
-  var habits = Habits(side)
-  for picks in weeks { habits.record(picked_week(picks)) }
-  habits
-}
 
 fn Computer.mixes(self, plan: Plan) -> model.Strategy {
   Map.of(rules.situations, today => (today, @mix(plan, today)))
@@ -32,11 +10,11 @@ fn Computer.mixes(self, plan: Plan) -> model.Strategy {
 
 // The learner that has seen a teacher test on this many Mondays.
 fn after_mondays(plan: Plan, count: Size) -> Computer {
-  Computer(:learner, plan, habits_of(:teacher, List.filled(count, [(u8(3), u8(0)); 5])))
+  Computer(:learner, plan, habits_of(:teacher, List.filled(count, week_of([(:test, :cram)]))))
 }
 
 test "the learner leans a fifth further each time, up to four, and only where it has seen me" {
-  plan = Plan(Timetable.from_seed(7))
+  plan = sample_plan()
   computers = List.filled_by(7, count => after_mondays(plan, count))
   expect computers.map(one => one.mix(plan, rules.week_start).chance(2).percent()).join(" ")
     == "28% 42% 57% 71% 86% 86% 86%"
@@ -46,24 +24,25 @@ test "the learner leans a fifth further each time, up to four, and only where it
 
 test "the solver has its best mixes whatever it has seen, and so has a learner that's seen nothing" (
   side: Side,
-  weeks: List<Picks>,
+  picks: List<Picks>,
 ) {
-  plan = Plan(Timetable.from_seed(7))
-  expect Computer(:solver, plan, habits_of(side, weeks)).mixes(plan)
-    == plan.strategy(side.opponent())
+  plan = sample_plan()
+  habits = habits_of(side, picks.map(picked_week))
+  expect Computer(:solver, plan, habits).mixes(plan) == plan.strategy(side.opponent())
   expect Computer(:learner, plan, Habits(side)).mixes(plan) == plan.strategy(side.opponent())
 }
 
 test "the learner's chances are the model's" (
   timetable: Timetable,
   side: Side,
-  weeks: List<Picks>,
+  picks: List<Picks>,
 ) {
   plan = Plan(timetable)
+  weeks = picks.map(picked_week)
   habits = habits_of(side, weeks)
   replies = habits.exploit(plan).replies
   for today, mix in Computer(:learner, plan, habits).mixes(plan) {
-    sightings = model.counts(side, weeks.map(picks => picked_week(picks).turns), today).sum()
+    sightings = model.counts(side, weeks.map(week => week.turns), today).sum()
     reply = today.moves(side.opponent()).find(replies[today]) else panic("a reply is allowed")
     expect List.filled_by(mix.weights.size, at => mix.chance(at))
       == model.leaned(plan.mix(today, side.opponent()), sightings, reply)
@@ -73,11 +52,11 @@ test "the learner's chances are the model's" (
 test "the best mix averages par or better, whatever the learner has seen" (
   timetable: Timetable,
   side: Side,
-  weeks: List<Picks>,
+  picks: List<Picks>,
 ) {
   plan = Plan(timetable)
   mine = plan.strategy(side)
-  learner = Computer(:learner, plan, habits_of(side, weeks)).mixes(plan)
+  learner = Computer(:learner, plan, habits_of(side, picks.map(picked_week))).mixes(plan)
   if side is :teacher {
     expect not plan.par().exceeds(model.average_lead(timetable, mine, learner))
   } else {
@@ -87,25 +66,23 @@ test "the best mix averages par or better, whatever the learner has seen" (
 
 test "of two replies that are as good, the learner leans to the one that's listed first" {
   // On Thursday with the accusation spent, these are the best mixes, so either reply gains 2.10.
-  plan = Plan(Timetable.from_seed(7))
+  plan = sample_plan()
   thursday = Situation { day: :thursday, has_accusation: false }
-  weeks: List<Picks> = List.filled_by(10, at => {
-    picks: (u8, u8) = if at < 7 { (0, 0) } else { (3, 1) }
-    [(0, 2), (0, 0), (0, 0), picks, (0, 0)]
-  })
-
+  start: List<(Move, Move)> = [(:wait, :accuse), (:wait, :cram), (:wait, :cram)]
+  weeks = List.filled(7, week_of(start + [(Move.wait, Move.cram), (Move.test, Move.rest)]))
+    + List.filled(3, week_of(start + [(Move.test, Move.rest)]))
   expect Computer(:learner, plan, habits_of(:class, weeks)).lean(thursday)?.reply == :test
   expect Computer(:learner, plan, habits_of(:teacher, weeks)).lean(thursday)?.reply == :cram
 }
 
 test "a learner that's been baited can be beaten" {
-  plan = Plan(Timetable.from_seed(7))
+  plan = sample_plan()
   best = model.highest_lead(plan.timetable, after_mondays(plan, 4).mixes(plan))
   expect best.exceeds(plan.par().plus(Fraction(2)))
 }
 
 test "the learner draws each move about as often as it says" {
-  plan = Plan(Timetable.from_seed(7))
+  plan = sample_plan()
   computer = after_mondays(plan, each(1, 4))
   var dice = random.new(1)
   drawn = List.filled_by(10_000, _ => computer.draw(plan, rules.week_start, edit dice))

@@ -1,25 +1,11 @@
 import ./model
-import ./timetable { Timetable }
-
-// The subjects are worth 10, 8, 12 and 7, at fatigues of 5, 2, 2 and 3.
-fn sample_plan() -> Plan { Plan(Timetable.from_seed(7)) }
-
-fn habits_of(side: Side, weeks: [List<(Move, Move)>]) -> Habits {
-  var habits = Habits(side)
-  for turns in weeks {
-    var week = Week.new()
-    for (teacher, class) in turns { week.play(Turn { teacher, class }) }
-    habits.record(week)
-  }
-
-  habits
-}
+import ./samples { Picks, habits_of, picked_week, sample_plan, week_of }
 
 test "moves are counted apart before and after the accusation" {
   habits = habits_of(:class, [
-    [(:wait, :accuse), (:test, :cram)],
-    [(:wait, :rest), (:test, :rest)],
-    [(:test, :rest)],
+    week_of([(:wait, :accuse), (:test, :cram)]),
+    week_of([(:wait, :rest), (:test, :rest)]),
+    week_of([(:test, :rest)]),
   ])
   expect habits.seen(rules.week_start)?.weights == [0, 2, 1]
   expect habits.seen(Situation { day: :tuesday, has_accusation: true })?.weights == [0, 1, 0]
@@ -29,7 +15,7 @@ test "moves are counted apart before and after the accusation" {
 
 test "a teacher who always tests on Monday is accused on Monday" {
   plan = sample_plan()
-  habits = habits_of(:teacher, [[(:test, :rest)], [(:test, :cram)]])
+  habits = habits_of(:teacher, [week_of([(:test, :rest)]), week_of([(:test, :cram)])])
   expect habits.exploit(plan).replies[rules.week_start] == :accuse
   expect habits.exploit(plan).gain == plan.par().plus(Fraction(5))
   expect habits.cost_of(plan, rules.week_start) == plan.par().plus(Fraction(5))
@@ -37,7 +23,8 @@ test "a teacher who always tests on Monday is accused on Monday" {
 
 test "a class that always rests is tested in the dearest subject" {
   plan = sample_plan()
-  habits = habits_of(:class, [[(:wait, :rest), (:wait, :rest), (:wait, :rest), (:test, :rest)]])
+  habits =
+    habits_of(:class, [week_of([(:wait, :rest), (:wait, :rest), (:wait, :rest), (:test, :rest)])])
   exploit = habits.exploit(plan)
   expect exploit.replies[rules.week_start] == :wait
   expect exploit.replies[Situation { day: :wednesday, has_accusation: true }] == :test
@@ -51,26 +38,12 @@ test "with no habits there's nothing to exploit" (timetable: Timetable, side: Si
   expect Habits(side).exploit(Plan(timetable)).gain == Fraction(0)
 }
 
-fn picked_week(picks: [(u8, u8)]) -> Week {
-  var week = Week.new()
-  for (one, other) in picks {
-    today = week.today else break
-    teacher = today.moves(:teacher)
-    class = today.moves(:class)
-    week.play(Turn.of(teacher[Int(one) % teacher.size], class[Int(other) % class.size]))
-  }
-
-  week
-}
-
 test "the opponent faces the moves that I made, or the best mix where I made none" (
   side: Side,
-  picks: List<[(u8, u8); 5]>,
+  picks: List<Picks>,
 ) {
-  weeks = picks.map(one => picked_week(one))
-  var habits = Habits(side)
-  for week in weeks { habits.record(week) }
-
+  weeks = picks.map(picked_week)
+  habits = habits_of(side, weeks)
   plan = sample_plan()
   for today in rules.situations {
     made = weeks.filter_map(week => {
@@ -89,11 +62,9 @@ test "the opponent faces the moves that I made, or the best mix where I made non
 test "the replies gain what's reported, and nothing gains more" (
   timetable: Timetable,
   side: Side,
-  weeks: List<[(u8, u8); 5]>,
+  picks: List<Picks>,
 ) {
-  var habits = Habits(side)
-  for picks in weeks { habits.record(picked_week(picks)) }
-
+  habits = habits_of(side, picks.map(picked_week))
   plan = Plan(timetable)
   exploit = habits.exploit(plan)
   mine = habits.strategy(plan)

@@ -1,8 +1,9 @@
 import ./model
+import ./samples { sample_plan }
 
 test "Friday is worth nothing, and Thursday matches a sum done by hand" {
   // Thursday has Geography, which is worth 7, at a fatigue of 3.
-  plan = Plan(Timetable.from_seed(7))
+  plan = sample_plan()
   expect plan.value(Situation { day: :friday, has_accusation: each(true, false) }) == Fraction(0)
 
   thursday = Situation { day: :thursday, has_accusation: false }

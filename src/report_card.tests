@@ -1,48 +1,40 @@
-import random
 import ./model
-import ./rules { Side, Turn, Week }
+import ./rules { Side, Week }
+import ./samples { habits_of, quirky_weeks, sample_plan, week_of }
 import ./timetable { Day, Timetable }
 
-fn habits_of(side: Side, weeks: [List<(Move, Move)>]) -> Habits {
-  var habits = Habits(side)
-  for turns in weeks {
-    var week = Week.new()
-    for (teacher, class) in turns { week.play(Turn { teacher, class }) }
-    habits.record(week)
-  }
-
-  habits
-}
-
 // On Monday, the teacher's best mix is to test 25% of the time.
-fn teacher_card(weeks: [List<(Move, Move)>]) -> Text {
-  text(Plan(Timetable.from_seed(7)), habits_of(:teacher, weeks), weeks.size)
+fn teacher_card(weeks: [Week]) -> Text {
+  text(sample_plan(), habits_of(:teacher, weeks), weeks.size)
 }
 
 test "three sightings are enough for a tell" {
-  expect teacher_card([[(:test, :rest)], [(:test, :rest)], [(:test, :rest)]])
-    .contains("Your biggest tell: on Monday you chose to test 3 times in 3.")
+  expect teacher_card([
+    week_of([(:test, :rest)]),
+    week_of([(:test, :rest)]),
+    week_of([(:test, :rest)]),
+  ]).contains("Your biggest tell: on Monday you chose to test 3 times in 3.")
 }
 
 test "the tell is the move that was overdone, even if another was made more often" {
   // Tuesday's habits cost more, but neither came up three times.
   expect teacher_card([
-    [(:test, :rest)],
-    [(:test, :rest)],
-    [(:wait, :rest), (:test, :rest)],
-    [(:wait, :rest), (:test, :rest)],
-    [(:wait, :accuse), (:test, :rest)],
+    week_of([(:test, :rest)]),
+    week_of([(:test, :rest)]),
+    week_of([(:wait, :rest), (:test, :rest)]),
+    week_of([(:wait, :rest), (:test, :rest)]),
+    week_of([(:wait, :accuse), (:test, :rest)]),
   ]).contains("on Monday you chose to test 2 times in 5.\nThe best mix does that 25% of the time.")
 }
 
 test "habits after the accusation have their own row, cost and tell" {
-  week: List<(Move, Move)> = [(:wait, :rest), (:wait, :accuse), (:wait, :rest), (:test, :rest)]
+  week = week_of([(:wait, :rest), (:wait, :accuse), (:wait, :rest), (:test, :rest)])
   card = teacher_card([week, week, week])
   expect card.contains("Wednesday*  wait 3     test 14%, wait 86%  0.85  rest")
   expect card.contains("Thursday*   test 3     test 30%, wait 70%  1.08  cram")
 
   thursday = Situation { day: :thursday, has_accusation: false }
-  expect Tell(Plan(Timetable.from_seed(7)), habits_of(:teacher, [week, week, week]), thursday)
+  expect Tell(sample_plan(), habits_of(:teacher, [week, week, week]), thursday)
     .description()
     .contains("on Thursday* you chose to test 3 times in 3.\nThe best mix does that 30% of")
 }
@@ -50,8 +42,12 @@ test "habits after the accusation have their own row, cost and tell" {
 test "the tell is the move that the opponent feeds on, and not the one that holds it back" {
   // The best mix is to cram 46% of the time and otherwise rest, so an opponent would test. Accusing
   // is overdone by more than resting is, but it's what catches that test.
-  habits =
-    habits_of(:class, [[(:test, :rest)], [(:test, :rest)], [(:test, :rest)], [(:test, :accuse)]])
+  habits = habits_of(:class, [
+    week_of([(:test, :rest)]),
+    week_of([(:test, :rest)]),
+    week_of([(:test, :rest)]),
+    week_of([(:test, :accuse)]),
+  ])
   expect text(Plan(Timetable.from_seed(972)), habits, 4)
     .contains("Your biggest tell: on Monday you chose to rest 3 times in 4.")
 }
@@ -59,10 +55,10 @@ test "the tell is the move that the opponent feeds on, and not the one that hold
 test "playing as the best mix does, as far as the card can show, isn't a tell" {
   // The best mix tests on Monday a little less than 1 time in 4, and is shown as 25%.
   habits = habits_of(:teacher, [
-    [(:test, :rest)],
-    [(:wait, :rest), (:test, :rest)],
-    [(:wait, :rest), (:test, :rest)],
-    [(:wait, :accuse), (:test, :rest)],
+    week_of([(:test, :rest)]),
+    week_of([(:wait, :rest), (:test, :rest)]),
+    week_of([(:wait, :rest), (:test, :rest)]),
+    week_of([(:wait, :accuse), (:test, :rest)]),
   ])
   card = text(Plan(Timetable.from_seed(1039)), habits, 4)
   expect card.contains("test 1, wait 3  test 25%, wait 75%") and not card.contains("biggest tell")
@@ -71,9 +67,9 @@ test "playing as the best mix does, as far as the card can show, isn't a tell" {
 // The habits of a class that rested until `day`, and then made each move that many times.
 fn class_habits(day: Day, counts: [Size]) -> Habits {
   rested = List.filled(Int(day), (Move.wait, Move.rest))
-  var weeks = List<List<(Move, Move)>>()
+  var weeks = List<Week>()
   for at, move in [Move.cram, Move.rest, Move.accuse] {
-    weeks.append(List.filled(counts[at], rested + [(Move.test, move)]))
+    weeks.append(List.filled(counts[at], week_of(rested + [(Move.test, move)])))
   }
 
   habits_of(:class, weeks)
@@ -125,7 +121,7 @@ test "exactly a point over the best mix isn't a tell, since 37.5% and 38.5% are 
 
 test "two points over the best mix are enough for a tell" {
   // The best mix rests on Monday 72% of the time.
-  plan = Plan(Timetable.from_seed(7))
+  plan = sample_plan()
   expect costliest_situation(plan, class_habits(:monday, [0, 74, 26])) == rules.week_start
   expect costliest_situation(plan, class_habits(:monday, [0, 72, 28])) is none
 }
@@ -161,17 +157,9 @@ data Reading { card: Text, rank: Size, tell: (Int, Bool)? }
 fn Term.reading(self) -> Reading {
   plan = Plan(Timetable.from_seed(@seed))
   side = @quirk.side
-  var dice = random.new(@seed), habits = Habits(side)
-  for _ in 0..@weeks {
-    var week = Week.new()
-    while week.today is some(today) {
-      is_quirk = today.day == @day and today.allows(@quirk)
-      mine = if is_quirk { @quirk } else { plan.draw(today, side, edit dice) }
-      week.play(Turn.of(mine, plan.draw(today, side.opponent(), edit dice)))
-    }
-
-    habits.record(week)
-  }
+  habits = habits_of(side, quirky_weeks(plan, side, @weeks, @seed, today => {
+    if today.day == @day and today.allows(@quirk) { some(@quirk) } else { none }
+  }))
 
   card = text(plan, habits, @weeks)
   rank = curve.rank(plan, habits, @weeks)
@@ -274,12 +262,12 @@ test "a cost is a number just where the day came up, and can against my best mix
 ) {
   set_time_limit(120s)
   plan = Plan(timetable)
-  week = Day.all[..=Int(exam)].map(day => {
+  turns = Day.all[..=Int(exam)].map(day => {
     teacher = if day == exam { Move.test } else { Move.wait }
     (teacher, if day == accusation and day != :friday { Move.accuse } else { Move.rest })
   })
 
-  habits = habits_of(side, [week])
+  habits = habits_of(side, [week_of(turns)])
   costs = days_with_choices.map(today => {
     if habits.seen(today) is none { return Text("-") }
     if not model.can_reach(side, plan.strategy(side), today) { return Text("n/a") }

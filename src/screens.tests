@@ -1,7 +1,5 @@
 import ./model
-
-// Par is 172595/29792 a week, which is about 5.79.
-fn sample_plan() -> Plan { Plan(Timetable.from_seed(7)) }
+import ./samples { sample_plan }
 
 fn sample_verdict(player: Side, teacher: Int, class: Int, weeks: Int) -> Text {
   verdict(sample_plan(), player, Score { teacher, class }, weeks, weeks)

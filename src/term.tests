@@ -1,6 +1,7 @@
 import system { FakeStdin, FakeStdout }
 import ./fraction { Fraction }
 import ./model
+import ./samples { habits_of, sample_plan, week_of }
 import ./timetable { Day }
 
 // Returns all that a day prints, for this input.
@@ -14,16 +15,11 @@ fn day_text(plan: Plan, computer: Computer, today: Situation, seed: Int, input: 
 
 // Has seen a week with the accusation spent on Monday and one without, so it knows every situation.
 fn seasoned(plan: Plan, side: Side, rival: Rival) -> Computer {
-  var habits = Habits(side)
-  for monday in [Move.accuse, :rest] {
-    var week = Week.new()
-    week.play(Turn { teacher: :wait, class: monday })
-    for _ in 0..3 { week.play(Turn { teacher: :wait, class: :cram }) }
-    week.play(Turn { teacher: :test, class: :rest })
-    habits.record(week)
-  }
+  weeks = [Move.accuse, :rest].map(monday => {
+    week_of([(:wait, monday), (:wait, :cram), (:wait, :cram), (:wait, :cram), (:test, :rest)])
+  })
 
-  Computer(rival, plan, habits)
+  Computer(rival, plan, habits_of(side, weeks))
 }
 
 test "on any day, nothing that's printed before my side's move depends on the dice" {
@@ -48,7 +44,7 @@ test "on any day, nothing that's printed before my side's move depends on the di
 }
 
 test "nothing that's printed before my move depends on how the learner is leaning" {
-  plan = Plan(Timetable.from_seed(7))
+  plan = sample_plan()
   today = each(rules.situations.filter(situation => situation.day != :friday))
   side = each(Side.all)
   unmoved = [seasoned(plan, side, :learner), Computer(:learner, plan, Habits(side))].map(
@@ -191,9 +187,7 @@ test "a seed's first week is the same against both rivals" (
 // The weeks that a term's text tells of.
 fn shown_weeks(text: Str) -> List<Week> {
   text.split_text("--- Week").filter(part => not outcomes(part).is_empty()).map(part => {
-    var week = Week.new()
-    for line in outcomes(part) { week.play(shown_turn(line)) }
-    week
+    week_of(outcomes(part).map(shown_turn).map(turn => (turn.teacher, turn.class)))
   })
 }
 
