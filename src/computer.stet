@@ -104,5 +104,5 @@ pub fn Computer.draw(self, plan: Plan, today: Situation, edit dice: Rng) -> Move
     and hat == @mix(plan, today)
     and today.moves(@side).get(choice) == result
 
-  today.moves(@side)[@mix(plan, today).draw(edit dice)]
+  today.draw_move(@side, @mix(plan, today), edit dice)
 }

@@ -1,7 +1,7 @@
 import random
 import ./fraction { Fraction }
 import ./model
-import ./samples { Picks, habits_of, picked_week, sample_plan, week_of }
+import ./samples { Picks, habits_of, picked_week, sample_plan, solver_for, week_of }
 import ./timetable { Timetable }
 
 fn Computer.mixes(self, plan: Plan) -> model.Strategy {
@@ -79,6 +79,18 @@ test "a learner that's been baited can be beaten" {
   plan = sample_plan()
   best = model.highest_lead(plan.timetable, after_mondays(plan, 4).mixes(plan))
   expect best.exceeds(plan.par().plus(Fraction(2)))
+}
+
+test "the solver draws each move about as often as it says" {
+  plan = Plan(Timetable.from_seed(3))
+  today = each(rules.situations)
+  side = each(Side.all)
+  var dice = random.new(1)
+  drawn = List.filled_by(10_000, _ => solver_for(plan, side).draw(plan, today, edit dice))
+  for at, move in today.moves(side) {
+    expected = plan.mix(today, side).chance(at).times(Fraction(10_000)).rounded()
+    expect (drawn.count(other => other == move) - expected).abs() < 200
+  }
 }
 
 test "the learner draws each move about as often as it says" {

@@ -24,8 +24,9 @@ pub fn Grade.for_rank(rank: Size) -> Grade {
 fn perfect_week(plan: Plan, edit dice: Rng) -> Week {
   var week = Week.new()
   while week.today is some(today) {
-    teacher = plan.draw(today, :teacher, edit dice)
-    week.play(Turn { teacher, class: plan.draw(today, :class, edit dice) })
+    teacher = today.draw_move(:teacher, plan.mix(today, :teacher), edit dice)
+    class = today.draw_move(:class, plan.mix(today, :class), edit dice)
+    week.play(Turn { teacher, class })
   }
 
   week

@@ -1,5 +1,4 @@
 // The best way to play a timetable, found by solving each day's table from Friday back to Monday.
-import random { Rng }
 import ./best_play { Contest, DayGame, Matchup, Replies, day_game, expected, is_as_good }
 import ./fraction { Fraction }
 import ./mix { Mix }
@@ -158,19 +157,6 @@ pub fn Plan.strategy(self, side: Side) -> Strategy {
   }
 
   Map.of(rules.situations, situation => (situation, @mix(situation, side)))
-}
-
-// A move by the side's best mix. It isn't told the other side's.
-pub fn Plan.draw(self, situation: Situation, side: Side, edit dice: Rng) -> Move {
-  claim result.side == side and situation.allows(result)
-
-  // It's the outcome of one draw from the solved mix for this situation and this side.
-  claim Mix.draw.calls.size == 1
-  claim last Mix.draw(hat, _) returned choice
-    and hat == @mix(situation, side)
-    and situation.moves(side).get(choice) == result
-
-  situation.moves(side)[@mix(situation, side).draw(edit dice)]
 }
 
 // The move with the greatest chance in the side's best mix. Of two such, it's the earlier.

@@ -30,15 +30,3 @@ test "each day's chance of the exam is the model's" (timetable: Timetable) {
     model.exam_chance(plan.strategy(:teacher), plan.strategy(:class), day)
   })
 }
-
-test "the computer draws each move about as often as it says" {
-  plan = Plan(Timetable.from_seed(3))
-  today = each(rules.situations)
-  side = each(Side.all)
-  var dice = random.new(1)
-  drawn = List.filled_by(10_000, _ => plan.draw(today, side, edit dice))
-  for at, move in today.moves(side) {
-    expected = plan.mix(today, side).chance(at).times(Fraction(10_000)).rounded()
-    expect (drawn.count(other => other == move) - expected).abs() < 200
-  }
-}

@@ -1,5 +1,7 @@
 // The rules of one week: who may do what on each day, and what it scores.
+import random { Rng }
 import ./fraction { Fraction }
+import ./mix { Mix }
 import ./timetable { Day, Timetable }
 
 pub const stake = 5  // What an accusation wins if it's right, and loses if it's wrong.
@@ -71,6 +73,17 @@ pub fn Situation.moves(self, side: Side) -> List<Move> {
   claim every move: Move { result.has(move) == (move.side == side and @allows(move)) }
 
   Move.all.filter(move => move.side == side and @allows(move))
+}
+
+// Picks one of the side's moves, by a mix that has a chance for each of them.
+pub fn Situation.draw_move(self, side: Side, mix: Mix, edit dice: Rng) -> Move {
+  claim result.side == side and @allows(result)
+
+  // It's the outcome of one draw from that mix.
+  claim Mix.draw.calls.size == 1
+  claim last Mix.draw(hat, _) returned choice and hat == mix and @moves(side).get(choice) == result
+
+  @moves(side)[mix.draw(edit dice)]
 }
 
 // Returns the next morning's situation, or none if the turn was the exam.

@@ -1,5 +1,6 @@
-// The plans, weeks and habits that tests are built from.
+// The plans, computers, weeks and habits that tests are built from.
 import random
+import ./computer { Computer }
 import ./habits { Habits }
 import ./plan { Plan }
 import ./rules { Move, Side, Situation, Turn, Week }
@@ -8,6 +9,11 @@ import ./timetable { Timetable }
 // The subjects are worth 10, 8, 12 and 7, at fatigues of 5, 2, 2 and 3. Par is 172595/29792 a week,
 // which is about 5.79.
 pub fn sample_plan() -> Plan { Plan(Timetable.from_seed(7)) }
+
+// The computer that plays this side's best mix.
+pub fn solver_for(plan: Plan, side: Side) -> Computer {
+  Computer(:solver, plan, Habits(side.opponent()))
+}
 
 // Takes the teacher's move and the class's for each day from Monday on.
 pub fn week_of(turns: [(Move, Move)]) -> Week {
@@ -44,8 +50,8 @@ pub fn quirky_weeks(
   List.filled_by(count, _ => {
     var week = Week.new()
     while week.today is some(today) {
-      mine = quirk(today) else plan.draw(today, side, edit dice)
-      week.play(Turn.of(mine, plan.draw(today, side.opponent(), edit dice)))
+      mine = quirk(today) else solver_for(plan, side).draw(plan, today, edit dice)
+      week.play(Turn.of(mine, solver_for(plan, side.opponent()).draw(plan, today, edit dice)))
     }
 
     week

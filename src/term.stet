@@ -185,6 +185,10 @@ fn play_week(plan: Plan, computer: Computer, edit seat: Seat, edit dice: Rng) ->
   week
 }
 
+// Each week has its own dice, so that what the player did in one can't shift another's draws.
+// Stream 0 made the timetable.
+pub fn week_dice(seed: Int, number: Int) -> Rng { random.stream(seed, number) }
+
 // Whether this is the total of the weeks that have been played to their end, and their number.
 spec fn is_term_so_far(timetable: Timetable, score: Score, weeks: Int) -> Bool {
   calls = play_week.calls
@@ -281,9 +285,7 @@ pub fn play(plan: Plan, side: Side, rival: Rival, seed: Int, weeks: Int) {
 
     Console.print("\n--- Week {number} of {weeks} ---")
 
-    // Each week has its own dice, so that what the player did in one can't shift another's draws.
-    // Stream 0 made the timetable.
-    var dice = random.stream(seed, number)
+    var dice = week_dice(seed, number)
     computer = Computer(rival, plan, habits)
     week = play_week(plan, computer, edit seat, edit dice) catch player.Quit(_) {
       Console.print("\nThe term ends early, and week {number} doesn't count.")

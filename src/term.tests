@@ -1,7 +1,7 @@
 import system { FakeStdin, FakeStdout }
 import ./fraction { Fraction }
 import ./model
-import ./samples { habits_of, sample_plan, week_of }
+import ./samples { habits_of, sample_plan, solver_for, week_of }
 import ./timetable { Day }
 
 // Returns all that a day prints, for this input.
@@ -249,19 +249,20 @@ fn chance_of(plan: Plan, today: Situation, move: Move) -> Fraction {
 // The exact average margin of a player who quits after these turns. It plays the real term with
 // seeds that begin that way, until the endings that it has seen have all of the chance.
 fn margin_by_quitting(plan: Plan, side: Side, turns: [Turn]) -> Fraction {
-  computer = side.opponent()
+  computer = solver_for(plan, side.opponent())
   var seen = Set<List<Turn>>(), covered = Fraction(0), average = Fraction(0)
   for seed in 0..100_000 {
-    var dice = random.stream(seed, 1)
-    draws = days(turns).map(((today, _)) => plan.draw(today, computer, edit dice))
-    if draws != turns.map(turn => turn.move_of(computer)) { continue }
+    // The real computer rolls the first week's real dice, so these are the moves that it will make.
+    var dice = week_dice(seed, 1)
+    draws = days(turns).map(((today, _)) => computer.draw(plan, today, edit dice))
+    if draws != turns.map(turn => turn.move_of(computer.side)) { continue }
 
     end = ending(plan, side, seed, typed(turns.map(turn => turn.move_of(side))) + "quit\n")
     expect end.turns[..turns.size] == turns
     if not seen.add(end.turns) { continue }
     var chance = Fraction(1)
     for (today, turn) in days(end.turns)[turns.size..] {
-      chance = chance.times(chance_of(plan, today, turn.move_of(computer)))
+      chance = chance.times(chance_of(plan, today, turn.move_of(computer.side)))
     }
 
     covered = covered.plus(chance)

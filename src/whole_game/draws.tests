@@ -1,22 +1,25 @@
 // The computer's chances, and the secrecy of what it draws.
-import random
 import server/scenarios
 import /src/main { played, with_game }
 import /src/fraction { Fraction }
 import /src/plan { Plan }
 import /src/rules { Move }
+import /src/samples { solver_for }
+import /src/term
 import /src/timetable { Timetable }
 
-// Two seeds with one timetable, on whose first Monday the computer draws this move and another.
+// Two seeds with one timetable, on whose first Monday the computer draws this move and another. It
+// knows that by having the real computer roll the first week's real dice.
 fn twin_seeds(move: Move) -> (Int, Int) {
   var earlier = Map<Timetable, Int>()
   for seed in 0..100_000 {
     lessons = Timetable.from_seed(seed)
     twin = earlier.get_or_insert(lessons, seed)
     if twin == seed { continue }
+    plan = Plan(lessons)
     draws = [seed, twin].map(one => {
-      var dice = random.stream(one, 1)
-      Plan(lessons).draw(rules.week_start, move.side, edit dice)
+      var dice = term.week_dice(one, 1)
+      solver_for(plan, move.side).draw(plan, rules.week_start, edit dice)
     })
 
     if draws[0] == move and draws[1] != move { return (seed, twin) }
