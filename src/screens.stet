@@ -4,10 +4,10 @@ import ./computer { Computer, Rival }
 import ./fraction { Fraction }
 import ./mix { Mix }
 import ./plan { Plan }
-import ./ratio
 import ./rules { Move, Score, Side, Situation, Turn }
 import ./skill { Split }
 import ./timetable { Day, Timetable }
+import ./verdict { Verdict }
 
 // Lines up the columns, and indents each row.
 pub fn columns(rows: [List<Text>], alignments: [unicode.Align] = []) -> Text {
@@ -167,76 +167,29 @@ pub fn odds(plan: Plan, today: Situation, rival: Rival) -> Text {
   }
 }
 
-pub fn standing(plan: Plan, score: Score, weeks: Int) -> Text {
-  par = plan.par().times(Fraction(weeks))
+pub fn standing(plan: Plan, score: Score, counted_weeks: Int) -> Text {
+  par = plan.par().times(Fraction(counted_weeks))
   points = "teacher {score.teacher}, class {score.class}"
-  "After {weeks.with_noun("week", "weeks")}: {points}. The lead is {score.lead()}, and par is {par.decimal()}."
+  "After {counted_weeks.with_noun("week", "weeks")}: {points}. The lead is {score.lead()}, and par is {par.decimal()}."
 }
 
-fn lead_over_par(weekly_par: Fraction, score: Score, weeks: Int) -> Fraction {
-  spec lead = ratio.whole(score.teacher - score.class)
-  spec par = weekly_par.value().times(ratio.whole(weeks))
-  claim result.equals(lead.plus(par.negated()))
-  claim result.value().is_at_most(ratio.whole(0)) == lead.is_at_most(par)
-  claim ratio.whole(0).is_at_most(result.value()) == par.is_at_most(lead)
-
-  actual = Fraction(score.lead())
-  expected = weekly_par.times(Fraction(weeks))
-  prove expected.equals(par)
-  proof ratio.plus_keeps_equality(actual.value(), lead, expected.value().negated(), par.negated())
-  actual.minus(expected)
-}
-
-// Whether the score is strictly better for this side than par for so many weeks.
-pub spec fn beats_par(plan: Plan, side: Side, score: Score, weeks: Int) -> Bool {
-  opaque
-  lead = ratio.whole(score.teacher - score.class)
-  par = plan.par().value().times(ratio.whole(weeks))
-  if side is :teacher { not lead.is_at_most(par) } else { not par.is_at_most(lead) }
-}
-
-proof fn verdicts_differ(text: Str, winner: Side) {
-  claim if text.starts_with("You win!") {
-    not text.starts_with("It's a draw")
-      and not text.starts_with("The {winner.name} wins.")
-      and not text.starts_with("You left early, so it's no win.")
-  }
-}
-
-// `weeks` is how many count, of the `term_weeks` that the term has.
-pub fn verdict(plan: Plan, player: Side, score: Score, weeks: Int, term_weeks: Int) -> Text {
-  // The teacher wins by finishing above par, and the class by holding the lead below it. A player
-  // who leaves early can lose or draw, but can't win.
-  spec lead = ratio.whole(score.teacher - score.class)
-  spec par = plan.par().value().times(ratio.whole(weeks))
-  spec leader = if lead.is_at_most(par) { Side.class } else { Side.teacher }
-  claim if lead.equals(par) {
-    result.starts_with("It's a draw")
-  } else if leader != player {
-    result.starts_with("The {leader.name} wins.")
-  } else if weeks < term_weeks {
-    result.starts_with("You left early, so it's no win.")
-  } else {
-    result.starts_with("You win!")
+pub fn verdict_text(verdict: Verdict, player: Side) -> Text {
+  // Each verdict is told in its own words, and only a win is told as one.
+  claim match verdict {
+    :win(_) => result.starts_with("You win!")
+    :left_ahead(_) => result.starts_with("You left early, so it's no win.")
+    :loss(_) => result.starts_with("The {player.opponent().name} wins.")
+    :draw => result.starts_with("It's a draw")
   }
 
-  claim result.starts_with("You win!")
-      == (weeks >= term_weeks and beats_par(plan, player, score, weeks)) by {
-    prove beats_par(plan, player, score, weeks) == (leader == player and not lead.equals(par))
-    verdicts_differ(result, leader)
-  }
+  claim result.starts_with("You win!") == (verdict is :win(_))
 
-  margin = player.gain(lead_over_par(plan.par(), score, weeks))
-  if margin.exceeds(Fraction(0)) {
-    if weeks < term_weeks {
+  match verdict {
+    :win(margin) => "You win! You beat par by {margin.decimal()}."
+    :left_ahead(margin) =>
       "You left early, so it's no win. You were ahead of par by {margin.decimal()}."
-    } else {
-      "You win! You beat par by {margin.decimal()}."
-    }
-  } else if Fraction(0).exceeds(margin) {
-    "The {player.opponent().name} wins. You missed par by {margin.negated().decimal()}."
-  } else {
-    "It's a draw: you finished exactly on par."
+    :loss(margin) => "The {player.opponent().name} wins. You missed par by {margin.decimal()}."
+    :draw => "It's a draw: you finished exactly on par."
   }
 }
 

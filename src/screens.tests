@@ -1,34 +1,6 @@
 import ./model
 import ./samples { sample_plan }
 
-fn sample_verdict(player: Side, teacher: Int, class: Int, weeks: Int) -> Text {
-  verdict(sample_plan(), player, Score { teacher, class }, weeks, weeks)
-}
-
-test sample_verdict {
-  :teacher, 17, 5, 2           => "You win! You beat par by 0.41."
-  :class, 17, 5, 2             => "The teacher wins. You missed par by 0.41."
-  :teacher, 16, 5, 2           => "The class wins. You missed par by 0.59."
-  :class, 16, 5, 2             => "You win! You beat par by 0.59."
-  :teacher, 0, 5, 1            => "The class wins. You missed par by 10.79."
-  :class, 0, 5, 1              => "You win! You beat par by 10.79."
-  :teacher, 172_600, 5, 29_792 => "It's a draw: you finished exactly on par."
-  :class, 172_600, 5, 29_792   => "It's a draw: you finished exactly on par."
-}
-
-fn early_verdict(player: Side, teacher: Int, class: Int, weeks: Int) -> Text {
-  verdict(sample_plan(), player, Score { teacher, class }, weeks, weeks + 1)
-}
-
-test early_verdict {
-  :teacher, 17, 5, 2           => "You left early, so it's no win. You were ahead of par by 0.41."
-  :class, 17, 5, 2             => "The teacher wins. You missed par by 0.41."
-  :teacher, 16, 5, 2           => "The class wins. You missed par by 0.59."
-  :class, 16, 5, 2             => "You left early, so it's no win. You were ahead of par by 0.59."
-  :teacher, 172_600, 5, 29_792 => "It's a draw: you finished exactly on par."
-  :class, 172_600, 5, 29_792   => "It's a draw: you finished exactly on par."
-}
-
 test "the rules show the table that's scored" {
   expect rules_text.contains("""
             rest               cram              accuse (once a week)

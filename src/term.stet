@@ -10,6 +10,7 @@ import ./rules { Move, Score, Side, Situation, Turn, Week }
 import ./screens
 import ./skill { Split }
 import ./timetable { Timetable }
+import ./verdict { Verdict }
 
 // Who makes the moves for the player's side. The player has no last move until their first of the
 // term.
@@ -190,9 +191,9 @@ fn play_week(plan: Plan, computer: Computer, edit seat: Seat, edit dice: Rng) ->
 pub fn week_dice(seed: Int, number: Int) -> Rng { random.stream(seed, number) }
 
 // Whether this is the total of the weeks that have been played to their end, and their number.
-spec fn is_term_so_far(timetable: Timetable, score: Score, weeks: Int) -> Bool {
+spec fn is_term_so_far(timetable: Timetable, score: Score, counted_weeks: Int) -> Bool {
   calls = play_week.calls
-  weeks == calls.count(call => call.result is not none)
+  counted_weeks == calls.count(call => call.result is not none)
     and score.teacher == calls.sum(call => week_points(timetable, call.result, :teacher))
     and score.class == calls.sum(call => week_points(timetable, call.result, :class))
 }
@@ -215,7 +216,7 @@ spec fn week_points(timetable: Timetable, finished: Week?, side: Side) -> Int {
   rules.points(timetable, week.turns, side)
 }
 
-pub fn play(plan: Plan, side: Side, rival: Rival, seed: Int, weeks: Int) {
+pub fn play(plan: Plan, side: Side, rival: Rival, seed: Int, term_length: Int) {
   claim before play_week(used, computer, _, _) {
     identical(used, plan) and computer.side == side.opponent() and computer.rival == rival
   }
@@ -231,31 +232,37 @@ pub fn play(plan: Plan, side: Side, rival: Rival, seed: Int, weeks: Int) {
 
   // The standings and the verdict count each finished week once, and nothing else.
   claim before screens.standing(_, score, count) { is_term_so_far(plan.timetable, score, count) }
-  claim before screens.verdict(used, judged, score, count, length) {
+  claim before Verdict.new(used, judged, score, count, length) {
     identical(used, plan)
       and judged == side
-      and length == weeks
+      and length == term_length
       and is_term_so_far(plan.timetable, score, count)
   }
 
-  // The player is told that they win exactly when every week counts and they've beaten par.
-  claim every screens.verdict(_, _, score, count, _) returned text {
-    text.starts_with("You win!") == (count == weeks and screens.beats_par(plan, side, score, count))
+  // The player is told that verdict, and it's a win exactly when every week counts and they've
+  // beaten par.
+  claim before screens.verdict_text(told, whose) {
+    last Verdict.new(_, _, score, count, _) returned given
+      and given == told
+      and whose == side
+      and (told is :win(_))
+        == (count == term_length and verdict.beats_par(plan, side, score, count))
   }
 
   // Skill and luck add up to exactly the margin of the verdict that's just been given.
   claim before screens.skill_and_luck(split) {
-    last screens.verdict(_, _, score, count, _) returned _
+    last Verdict.new(_, _, score, count, _) returned _
       and split.explains(plan, side, score.teacher - score.class, count)
   }
 
   // A week that was cut short by unreadable input can't be left out either: there's no verdict.
-  claim before screens.verdict(_, _, _, _, _) { play_week never failed io.Error(_) }
+  claim before Verdict.new(_, _, _, _, _) { play_week never failed io.Error(_) }
 
   // Whoever has played a day gets a verdict, and no week is played after it.
   claim if succeeds {
     play_day never returned _
-      or (last screens.verdict(_, _, score, count, _) returned _
+      or (screens.verdict_text returned _
+        and last Verdict.new(_, _, score, count, _) returned _
         and is_term_so_far(plan.timetable, score, count))
   }
 
@@ -269,12 +276,12 @@ pub fn play(plan: Plan, side: Side, rival: Rival, seed: Int, weeks: Int) {
 
   // No week that the stand-in played in is counted among the player's habits. Those that are
   // counted after the verdict belong to the computers that the player is graded against.
-  claim before Habits.record(_, _) { stand_in_move never called or screens.verdict returned _ }
+  claim before Habits.record(_, _) { stand_in_move never called or Verdict.new returned _ }
 
   var score = Score {}, habits = Habits(side), finished = 0, own_weeks = 0, seat = Seat.player(none)
   var split = Split()
   proof skill.no_weeks_add_up(split, plan, side)
-  for number in 1..=weeks {
+  for number in 1..=term_length {
     invariant finished == number - 1 and is_term_so_far(plan.timetable, score, finished)
     invariant seat is :player(_) and is_player_still_here()
     invariant has_latest_move(seat, :player(none))
@@ -283,7 +290,7 @@ pub fn play(plan: Plan, side: Side, rival: Rival, seed: Int, weeks: Int) {
       split.explains(plan, side, score.teacher - score.class, finished)
     }
 
-    Console.print("\n--- Week {number} of {weeks} ---")
+    Console.print("\n--- Week {number} of {term_length} ---")
 
     var dice = week_dice(seed, number)
     computer = Computer(rival, plan, habits)
@@ -319,7 +326,8 @@ pub fn play(plan: Plan, side: Side, rival: Rival, seed: Int, weeks: Int) {
   }
 
   if finished == 0 { return }
-  Console.print("\n{screens.verdict(plan, side, score, finished, weeks)}")
+  outcome = Verdict(plan, side, score, finished, term_length)
+  Console.print("\n{screens.verdict_text(outcome, side)}")
   if rival is :learner { Console.print(screens.skill_and_luck(split)) }
   if own_weeks > 0 {
     Console.print("\n{report_card.text(plan, habits, own_weeks)}")

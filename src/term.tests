@@ -123,7 +123,7 @@ test "whenever I quit, each week that's begun has one exam, and all its points a
     == if begun.is_empty() {
       ""
     } else {
-      screens.verdict(plan, side, shown_score(text), begun.size, weeks)
+      screens.verdict_text(Verdict(plan, side, shown_score(text), begun.size, weeks), side)
     }
 }
 
@@ -230,7 +230,7 @@ fn ending(plan: Plan, side: Side, seed: Int, input: Str) -> Ending {
   turns = outcomes(text).map(line => shown_turn(line))
   if verdicts(text).is_empty() { return Ending { turns, margin: Fraction(0) } }
   score = shown_score(text)
-  expect verdicts(text).join("\n") == screens.verdict(plan, side, score, 1, 1)
+  expect verdicts(text).join("\n") == screens.verdict_text(Verdict(plan, side, score, 1, 1), side)
   Ending { turns, margin: side.gain(Fraction(score.lead()).minus(plan.par())) }
 }
 
