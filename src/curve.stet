@@ -35,8 +35,8 @@ fn perfect_week(plan: Plan, edit dice: Rng) -> Week {
 // The whole exploit counts once a week, and each habit's cost once for each time that it came up.
 // Neither is enough alone. The first can't tell a day that came up once from one that never varied,
 // and the second misses small leaks that add up over a week.
-fn demerits(plan: Plan, habits: Habits, weeks: Int) -> Fraction {
-  var total = habits.exploit(plan).gain.times(Fraction(weeks))
+fn demerits(plan: Plan, habits: Habits) -> Fraction {
+  var total = habits.exploit(plan).gain.times(Fraction(habits.week_count()))
   for situation in rules.situations {
     habit = habits.seen(situation) else continue
     total = total.plus(habits.cost_of(plan, situation).times(Fraction(habit.total)))
@@ -46,13 +46,13 @@ fn demerits(plan: Plan, habits: Habits, weeks: Int) -> Fraction {
 }
 
 // Counts the classmates who were at least as exploitable as these habits.
-pub fn rank(plan: Plan, habits: Habits, weeks: Int) -> Size {
-  mine = demerits(plan, habits, weeks)
+pub fn rank(plan: Plan, habits: Habits) -> Size {
+  mine = demerits(plan, habits)
   var dice = random.new(0), count = 0  // The dice are fixed, so the same play gets the same grade.
   for _ in 0..classmates {
     var classmate = Habits(habits.side)
-    for _ in 0..weeks { classmate.record(perfect_week(plan, edit dice)) }
-    if not mine.exceeds(demerits(plan, classmate, weeks)) { count += 1 }
+    for _ in 0..habits.week_count() { classmate.record(perfect_week(plan, edit dice)) }
+    if not mine.exceeds(demerits(plan, classmate)) { count += 1 }
   }
 
   count

@@ -15,8 +15,8 @@ fn stubborn(plan: Plan, move: Move, weeks: Size) -> Habits {
 test "making one move all term earns a poor grade, and an F in a long term" {
   plan = Plan(Timetable.from_seed(each(1..=5)))
   move = each(Move.all)
-  expect Grade.for_rank(rank(plan, stubborn(plan, move, 8), 8)) is :c | :d | :f
-  expect Grade.for_rank(rank(plan, stubborn(plan, move, 40), 40)) == :f
+  expect Grade.for_rank(rank(plan, stubborn(plan, move, 8))) is :c | :d | :f
+  expect Grade.for_rank(rank(plan, stubborn(plan, move, 40))) == :f
 }
 
 test "the classmates play my side, for as many weeks as I did" {
@@ -29,10 +29,9 @@ test "the classmates play my side, for as many weeks as I did" {
   })
 
   // So a player who repeats a classmate's term takes that classmate's place.
-  all_demerits = terms.map(habits => demerits(plan, habits, weeks))
+  all_demerits = terms.map(habits => demerits(plan, habits))
   for at in 0..5 {
-    expect rank(plan, terms[at], weeks)
-      == all_demerits.count(other => not all_demerits[at].exceeds(other))
+    expect rank(plan, terms[at]) == all_demerits.count(other => not all_demerits[at].exceeds(other))
   }
 }
 
@@ -42,7 +41,7 @@ test "perfect play gets an A about half of the time" {
   var dice = random.new(1), top_grades = 0
   for _ in 0..60 {
     habits = habits_of(side, List.filled_by(8, _ => perfect_week(plan, edit dice)))
-    if Grade.for_rank(rank(plan, habits, 8)) is :a { top_grades += 1 }
+    if Grade.for_rank(rank(plan, habits)) is :a { top_grades += 1 }
   }
 
   expect 20 <= top_grades <= 40

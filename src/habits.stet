@@ -24,6 +24,9 @@ pub fn Habits.record(edit self, week: Week) {
 // The counts as a mix, or none if the situation never came up.
 pub fn Habits.seen(self, situation: Situation) -> Mix? { Mix.of(try @counts.get(situation)) }
 
+// How many weeks have been recorded. Each of them had one Monday.
+pub fn Habits.week_count(self) -> Int { @seen(rules.week_start)?.total else 0 }
+
 // In a situation that never came up, the side is trusted to play the best mix.
 fn Habits.strategy(self, plan: Plan) -> Strategy {
   Map.of(rules.situations, situation => {

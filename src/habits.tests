@@ -13,6 +13,10 @@ test "moves are counted apart before and after the accusation" {
   expect habits.seen(Situation { day: :wednesday, has_accusation: true }) is none
 }
 
+test "each week that's recorded is counted once" (side: Side, picks: List<Picks>) {
+  expect habits_of(side, picks.map(picked_week)).week_count() == picks.size
+}
+
 test "a teacher who always tests on Monday is accused on Monday" {
   plan = sample_plan()
   habits = habits_of(:teacher, [week_of([(:test, :rest)]), week_of([(:test, :cram)])])

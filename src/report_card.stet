@@ -161,7 +161,7 @@ fn conclusion(tell: Tell?, rank: Size) -> List<Text> {
   lines + grade_lines(tell, rank)
 }
 
-pub fn text(plan: Plan, habits: Habits, weeks: Int) -> Text {
+pub fn text(plan: Plan, habits: Habits) -> Text {
   exploit = habits.exploit(plan)
   var lines: List<Text> = [
     "--- Report card for the {habits.side.name} ---",
@@ -175,6 +175,6 @@ pub fn text(plan: Plan, habits: Habits, weeks: Int) -> Text {
 
   lines.push("\n{summary(plan, habits, exploit)}")
   tell = costliest_situation(plan, habits).map(today => Tell(plan, habits, today))
-  lines.append(conclusion(tell, curve.rank(plan, habits, weeks)))
+  lines.append(conclusion(tell, curve.rank(plan, habits)))
   lines.join("\n")
 }

@@ -4,9 +4,7 @@ import ./samples { habits_of, quirky_weeks, sample_plan, week_of }
 import ./timetable { Day, Timetable }
 
 // On Monday, the teacher's best mix is to test 25% of the time.
-fn teacher_card(weeks: [Week]) -> Text {
-  text(sample_plan(), habits_of(:teacher, weeks), weeks.size)
-}
+fn teacher_card(weeks: [Week]) -> Text { text(sample_plan(), habits_of(:teacher, weeks)) }
 
 test "three sightings are enough for a tell" {
   expect teacher_card([
@@ -48,7 +46,7 @@ test "the tell is the move that the opponent feeds on, and not the one that hold
     week_of([(:test, :rest)]),
     week_of([(:test, :accuse)]),
   ])
-  expect text(Plan(Timetable.from_seed(972)), habits, 4)
+  expect text(Plan(Timetable.from_seed(972)), habits)
     .contains("Your biggest tell: on Monday you chose to rest 3 times in 4.")
 }
 
@@ -60,7 +58,7 @@ test "playing as the best mix does, as far as the card can show, isn't a tell" {
     week_of([(:wait, :rest), (:test, :rest)]),
     week_of([(:wait, :accuse), (:test, :rest)]),
   ])
-  card = text(Plan(Timetable.from_seed(1039)), habits, 4)
+  card = text(Plan(Timetable.from_seed(1039)), habits)
   expect card.contains("test 1, wait 3  test 25%, wait 75%") and not card.contains("biggest tell")
 }
 
@@ -161,8 +159,8 @@ fn Term.reading(self) -> Reading {
     if today.day == @day and today.allows(@quirk) { some(@quirk) } else { none }
   }))
 
-  card = text(plan, habits, @weeks)
-  rank = curve.rank(plan, habits, @weeks)
+  card = text(plan, habits)
+  rank = curve.rank(plan, habits)
   for today in rules.situations {
     habit = habits.seen(today) else continue
     best = plan.mix(today, side)
@@ -275,7 +273,7 @@ test "a cost is a number just where the day came up, and can against my best mix
   })
 
   // Each cost ends where its heading does.
-  lines = text(plan, habits, 1).lines().map(line => Text(line))
+  lines = text(plan, habits).lines().map(line => Text(line))
   edge = lines[1].cut_text("  Rival's reply").0.size
   for at, cost in costs { expect lines[at + 2][..edge].ends_with("  {cost}") }
 

@@ -278,7 +278,7 @@ pub fn play(plan: Plan, side: Side, rival: Rival, seed: Int, term_length: Int) {
   // counted after the verdict belong to the computers that the player is graded against.
   claim before Habits.record(_, _) { stand_in_move never called or Verdict.new returned _ }
 
-  var score = Score {}, habits = Habits(side), finished = 0, own_weeks = 0, seat = Seat.player(none)
+  var score = Score {}, habits = Habits(side), finished = 0, seat = Seat.player(none)
   var split = Split()
   proof skill.no_weeks_add_up(split, plan, side)
   for number in 1..=term_length {
@@ -322,14 +322,11 @@ pub fn play(plan: Plan, side: Side, rival: Rival, seed: Int, term_length: Int) {
 
     // The report card is only about the weeks that the player saw through.
     habits.record(week)
-    own_weeks = number
   }
 
   if finished == 0 { return }
   outcome = Verdict(plan, side, score, finished, term_length)
   Console.print("\n{screens.verdict_text(outcome, side)}")
   if rival is :learner { Console.print(screens.skill_and_luck(split)) }
-  if own_weeks > 0 {
-    Console.print("\n{report_card.text(plan, habits, own_weeks)}")
-  }
+  if habits.week_count() > 0 { Console.print("\n{report_card.text(plan, habits)}") }
 }
