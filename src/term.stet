@@ -8,7 +8,7 @@ import ./player
 import ./report_card
 import ./rules { Move, Score, Side, Situation, Turn, Week }
 import ./screens
-import ./skill { Split }
+import ./tally { Tally }
 import ./timetable { Timetable }
 import ./verdict { Verdict }
 
@@ -230,29 +230,13 @@ pub fn play(plan: Plan, side: Side, rival: Rival, seed: Int, term_length: Int) {
       and are_habits_so_far(side, studied)
   }
 
-  // The standings and the verdict count each finished week once, and nothing else.
+  // The standings and the ending count each finished week once, and nothing else.
   claim before screens.standing(_, score, count) { is_term_so_far(plan.timetable, score, count) }
-  claim before Verdict.new(used, judged, score, count, length) {
+  claim before show_ending(used, judged, _, length) {
     identical(used, plan)
-      and judged == side
+      and judged.player == side
       and length == term_length
-      and is_term_so_far(plan.timetable, score, count)
-  }
-
-  // The player is told that verdict, and it's a win exactly when every week counts and they've
-  // beaten par.
-  claim before screens.verdict_text(told, whose) {
-    last Verdict.new(_, _, score, count, _) returned given
-      and given == told
-      and whose == side
-      and (told is :win(_))
-        == (count == term_length and verdict.beats_par(plan, side, score, count))
-  }
-
-  // Skill and luck add up to exactly the margin of the verdict that's just been given.
-  claim before screens.skill_and_luck(split) {
-    last Verdict.new(_, _, score, count, _) returned _
-      and split.explains(plan, side, score.teacher - score.class, count)
+      and is_term_so_far(plan.timetable, judged.score, judged.counted_weeks)
   }
 
   // A week that was cut short by unreadable input can't be left out either: there's no verdict.
@@ -261,9 +245,8 @@ pub fn play(plan: Plan, side: Side, rival: Rival, seed: Int, term_length: Int) {
   // Whoever has played a day gets a verdict, and no week is played after it.
   claim if succeeds {
     play_day never returned _
-      or (screens.verdict_text returned _
-        and last Verdict.new(_, _, score, count, _) returned _
-        and is_term_so_far(plan.timetable, score, count))
+      or (last show_ending(_, judged, _, _) returned _
+        and is_term_so_far(plan.timetable, judged.score, judged.counted_weeks))
   }
 
   // Nothing is read once the player has left.
@@ -278,20 +261,15 @@ pub fn play(plan: Plan, side: Side, rival: Rival, seed: Int, term_length: Int) {
   // counted after the verdict belong to the computers that the player is graded against.
   claim before Habits.record(_, _) { stand_in_move never called or Verdict.new returned _ }
 
-  var score = Score {}, habits = Habits(side), finished = 0, seat = Seat.player(none)
-  var split = Split()
-  proof skill.no_weeks_add_up(split, plan, side)
+  var tally = Tally(plan, side, rival), habits = Habits(side), seat = Seat.player(none)
   for number in 1..=term_length {
-    invariant finished == number - 1 and is_term_so_far(plan.timetable, score, finished)
+    invariant tally.player == side and tally.counted_weeks == number - 1 and tally.adds_up(plan)
+    invariant is_term_so_far(plan.timetable, tally.score, tally.counted_weeks)
     invariant seat is :player(_) and is_player_still_here()
     invariant has_latest_move(seat, :player(none))
     invariant are_habits_so_far(side, habits)
-    invariant if rival is :learner {
-      split.explains(plan, side, score.teacher - score.class, finished)
-    }
 
     Console.print("\n--- Week {number} of {term_length} ---")
-
     var dice = week_dice(seed, number)
     computer = Computer(rival, plan, habits)
     week = play_week(plan, computer, edit seat, edit dice) catch player.Quit(_) {
@@ -299,34 +277,49 @@ pub fn play(plan: Plan, side: Side, rival: Rival, seed: Int, term_length: Int) {
       break
     }
 
-    if rival is :learner {
-      spec earlier = split
-      latest = skill.of_week(plan, computer, week)
-      split = split.plus(latest)
-      proof skill.weeks_add_up(
-        earlier,
-        latest,
-        split,
-        plan,
-        side,
-        score.teacher - score.class,
-        finished,
-        skill.scored_lead(plan, week.turns),
-      )
-    }
+    tally.add(plan, computer, week)
+    Console.print(screens.standing(plan, tally.score, tally.counted_weeks))
 
-    score = score.plus(week.score(plan.timetable))
-    finished = number
-    Console.print(screens.standing(plan, score, finished))
+    // A week that the stand-in finished ends the term, and isn't among the player's habits.
     if seat is :stand_in { break }
-
-    // The report card is only about the weeks that the player saw through.
     habits.record(week)
   }
 
-  if finished == 0 { return }
-  outcome = Verdict(plan, side, score, finished, term_length)
-  Console.print("\n{screens.verdict_text(outcome, side)}")
-  if rival is :learner { Console.print(screens.skill_and_luck(split)) }
+  if tally.counted_weeks > 0 { show_ending(plan, tally, habits, term_length) }
+}
+
+fn show_ending(plan: Plan, tally: Tally, habits: Habits, term_length: Int) uses Console {
+  proved require tally.counted_weeks <= term_length and tally.adds_up(plan)
+
+  // The player is told the verdict on this tally.
+  claim screens.verdict_text called
+  claim before Verdict.new(used, judged, score, count, length) {
+    identical(used, plan)
+      and judged == tally.player
+      and score == tally.score
+      and count == tally.counted_weeks
+      and length == term_length
+  }
+
+  claim before screens.verdict_text(told, whose) {
+    whose == tally.player and last Verdict.new returned given and given == told
+  }
+
+  // They're told that they win exactly when every week counts and they've beaten par.
+  claim every screens.verdict_text(_, _) returned text {
+    text.starts_with("You win!")
+      == (tally.counted_weeks == term_length
+        and verdict.beats_par(plan, tally.player, tally.score, tally.counted_weeks))
+  }
+
+  // Skill and luck add up to exactly the margin of the verdict that's just been given.
+  claim before screens.skill_and_luck(split) {
+    last Verdict.new(_, _, score, count, _) returned _
+      and split.explains(plan, tally.player, score.teacher - score.class, count)
+  }
+
+  outcome = Verdict(plan, tally.player, tally.score, tally.counted_weeks, term_length)
+  Console.print("\n{screens.verdict_text(outcome, tally.player)}")
+  if tally.split is some(split) { Console.print(screens.skill_and_luck(split)) }
   if habits.week_count() > 0 { Console.print("\n{report_card.text(plan, habits)}") }
 }

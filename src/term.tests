@@ -2,6 +2,7 @@ import system { FakeStdin, FakeStdout }
 import ./fraction { Fraction }
 import ./model
 import ./samples { habits_of, sample_plan, solver_for, week_of }
+import ./skill { Split }
 import ./timetable { Day }
 
 // Returns all that a day prints, for this input.
