@@ -153,7 +153,7 @@ pub fn Habits.exploit(self, plan: Plan) -> Exploit {
 }
 
 // The best opponent against the habit in this one situation, if all the others were perfect.
-fn Habits.exploit_alone(self, plan: Plan, situation: Situation) -> Exploit {
+pub fn Habits.exploit_alone(self, plan: Plan, situation: Situation) -> Exploit {
   var strategy = plan.strategy(@side)
   if @seen(situation) is some(habit) { strategy[situation] = habit }
   best_replies(plan, @side, strategy)
@@ -162,31 +162,4 @@ fn Habits.exploit_alone(self, plan: Plan, situation: Situation) -> Exploit {
 // What that one habit would give away each week.
 pub fn Habits.cost_of(self, plan: Plan, situation: Situation) -> Fraction {
   @exploit_alone(plan, situation).gain
-}
-
-// The position of the move that's most to blame for a habit's cost. A class can overdo two moves,
-// and the one that it overdid more may be what held its opponent back. So each is judged by what it
-// gives the opponent, compared with the move that was neglected.
-pub fn Habits.culprit(self, plan: Plan, today: Situation) -> Size {
-  habit = @seen(today) else panic("only a habit that was seen costs anything")
-  best = plan.mix(today, @side)
-  reply = @exploit_alone(plan, today).replies[today]
-  gains =
-    today.moves(@side).map(move => @side.opponent().gain(plan.payoff(today, Turn.of(move, reply))))
-  excess = List.filled_by(gains.size, at => habit.chance(at).minus(best.chance(at)))
-
-  var neglected = 0
-  for at, amount in excess {
-    if excess[neglected].exceeds(amount) { neglected = at }
-  }
-
-  blame = List.filled_by(gains.size, at => excess[at].times(gains[at].minus(gains[neglected])))
-  var worst: Size? = none
-  for at, amount in excess {
-    if not amount.exceeds(Fraction(0)) { continue }
-    if worst is some(other) and not blame[at].exceeds(blame[other]) { continue }
-    worst = at
-  }
-
-  worst else panic("a habit that costs anything overdoes a move")
 }

@@ -1,17 +1,12 @@
-// The end of term's account of how the player's habits could have been exploited.
-import ./curve { Grade }
+// Words the end of term's account of how the player's habits could have been exploited.
+import ./curve
 import ./fraction { Fraction }
 import ./habits { Exploit, Habits }
 import ./mix { Mix }
 import ./plan { Plan }
 import ./rules { Move, Situation }
 import ./screens
-
-// Friday leaves no choice, and so has no habits.
-const days_with_choices: List<Situation> = rules.situations.filter(today => today.day != :friday)
-
-const min_sightings_for_tell = 3  // Any fewer would more likely be chance than habit.
-const min_times_for_plain_tell = 3
+import ./tell { Grading, Tell }
 
 // Such as "cram 3, rest 5".
 fn counts(moves: [Move], habit: Mix) -> Text {
@@ -40,7 +35,7 @@ fn cost_text(plan: Plan, habits: Habits, today: Situation) -> Text {
 
 fn habit_table(plan: Plan, habits: Habits, exploit: Exploit) -> Text {
   var rows: List<List<Text>> = [["Day", "You chose", "Best mix", "Cost", "Rival's reply"]]
-  for today in days_with_choices {
+  for today in rules.days_with_choices {
     moves = today.moves(habits.side)
     rows.push([
       screens.situation_title(today),
@@ -52,63 +47,6 @@ fn habit_table(plan: Plan, habits: Habits, exploit: Exploit) -> Text {
   }
 
   screens.columns(rows, [:left, :left, :left, :right])
-}
-
-// The card shows whole percents, so a move that's overdone by one or less can look like best play.
-fn is_visibly_overdone(plan: Plan, habits: Habits, today: Situation, habit: Mix) -> Bool {
-  at = habits.culprit(plan, today)
-  excess = habit.chance(at).minus(plan.mix(today, habits.side).chance(at))
-  excess.exceeds(Fraction(1, 100))
-}
-
-// Returns none if no habit was seen often enough, costs something and differs enough to show.
-fn costliest_situation(plan: Plan, habits: Habits) -> Situation? {
-  var worst: Situation? = none, highest = Fraction(0)
-  for today in days_with_choices {
-    habit = habits.seen(today) else continue
-    if habit.total < min_sightings_for_tell { continue }
-    cost = habits.cost_of(plan, today)
-    if cost.exceeds(highest) and is_visibly_overdone(plan, habits, today, habit) {
-      worst = today
-      highest = cost
-    }
-  }
-
-  worst
-}
-
-// A move that was made so many `times` in so many `sightings`, and its chance in the best mix.
-data Tell { today: Situation, move: Move, times: Int, sightings: Int, chance: Fraction }
-
-fn Tell.new(plan: Plan, habits: Habits, today: Situation) -> Tell {
-  habit = habits.seen(today) else panic("only a habit that was seen costs anything")
-  worst = habits.culprit(plan, today)
-  Tell {
-    today,
-    move: today.moves(habits.side)[worst],
-    times: habit.weights[worst],
-    sightings: habit.total,
-    chance: plan.mix(today, habits.side).chance(worst),
-  }
-}
-
-// Whether the move was made more than 2.5 standard deviations more often than the best mix would
-// make it. This compares their squares, so that it's exact.
-fn Tell.stands_out(self) -> Bool {
-  expected = @chance.times(Fraction(@sightings))
-  excess = Fraction(@times).minus(expected)
-  variance = expected.times(Fraction(1).minus(@chance))
-  excess.exceeds(Fraction(0)) and excess.times(excess).exceeds(variance.times(Fraction(25, 4)))
-}
-
-fn Tell.is_plain(self) -> Bool { @times >= min_times_for_plain_tell and @stands_out() }
-
-fn Tell.description(self) -> Text {
-  count = "{@times.with_noun("time", "times")} in {@sightings.with_commas()}"
-  """
-    Your biggest tell: on {screens.situation_title(@today)} you chose to {@move.name} {count}.
-    The best mix does that {@chance.percent()} of the time.
-    """
 }
 
 fn summary(plan: Plan, habits: Habits, exploit: Exploit) -> Text {
@@ -123,42 +61,49 @@ fn summary(plan: Plan, habits: Habits, exploit: Exploit) -> Text {
     """
 }
 
-const luck_remark = "Luck alone could explain that."
-
-fn Tell.lines(self, rank: Size) -> List<Text> {
-  // A tell is put down to luck exactly when it doesn't stand out and the rank earns a C or better.
-  claim result.has(luck_remark) == (not @stands_out() and rank >= 10)
-
-  may_be_luck = not @stands_out() and Grade.for_rank(rank) is :a | :b | :c
-  if may_be_luck { [@description(), luck_remark] } else { [@description()] }
+fn description(found: Tell) -> Text {
+  count = "{found.times.with_noun("time", "times")} in {found.sightings.with_commas()}"
+  """
+    Your biggest tell: on {screens.situation_title(found.today)} you chose to {found.move.name} {count}.
+    The best mix does that {found.chance.percent()} of the time.
+    """
 }
 
-fn grade_line(grade: Grade) -> Text { "Grade: {grade.letter}. {grade.remark}" }
+const luck_remark = "Luck alone could explain that."
 
-fn grade_lines(tell: Tell?, rank: Size) -> List<Text> {
+fn tell_lines(grading: Grading) -> List<Text> {
+  // A tell is put down to luck exactly when it doesn't stand out and the rank earns a C or better.
+  claim result.has(luck_remark)
+    == (grading.tell is some(found) and not found.stands_out() and grading.rank >= 10)
+
+  found = grading.tell else return []
+  if grading.may_be_luck { [description(found), luck_remark] } else { [description(found)] }
+}
+
+fn grade_lines(grading: Grading) -> List<Text> {
   // A tell that stands out, with its move made three times or more, never comes with an A or a B.
-  claim if tell is some(found) and found.stands_out() and found.times >= 3 {
+  claim if grading.tell is some(found) and found.stands_out() and found.times >= 3 {
     every line in result {
       not line.starts_with("Grade: A") and not line.starts_with("Grade: B")
     }
   }
 
-  grade = Grade.for_rank(rank)
-  if tell is some(found) and found.is_plain() and grade is :a | :b {
-    return ["But your tell is too plain for more than a C.", grade_line(:c)]
+  grade = "Grade: {grading.grade.letter}. {grading.grade.remark}"
+  if grading.is_lowered {
+    ["But your tell is too plain for more than a C.", grade]
+  } else {
+    [grade]
   }
-
-  [grade_line(grade)]
 }
 
 // The end of the card: the biggest tell, if there is one, and then the grade.
-fn conclusion(tell: Tell?, rank: Size) -> List<Text> {
-  var lines = tell?.lines(rank) else []
+fn conclusion(grading: Grading) -> List<Text> {
+  var lines = tell_lines(grading)
   lines.push("\nLuck makes even the best mix look lopsided, so you're graded on a curve.")
   lines.push(
-    "You were at least as hard to read as {rank} of {curve.classmates} computers that played that mix."
+    "You were at least as hard to read as {grading.rank} of {curve.classmates} computers that played that mix."
   )
-  lines + grade_lines(tell, rank)
+  lines + grade_lines(grading)
 }
 
 pub fn text(plan: Plan, habits: Habits) -> Text {
@@ -169,12 +114,11 @@ pub fn text(plan: Plan, habits: Habits) -> Text {
     screens.spent_footnote,
     "  Cost is what that habit alone gives away each week, to a rival who knows it.",
   ]
-  if days_with_choices.any(today => is_beyond_best_mix(plan, habits, today)) {
+  if rules.days_with_choices.any(today => is_beyond_best_mix(plan, habits, today)) {
     lines.push("  n/a: a cost assumes the best mix on other days, and that never leads here.")
   }
 
   lines.push("\n{summary(plan, habits, exploit)}")
-  tell = costliest_situation(plan, habits).map(today => Tell(plan, habits, today))
-  lines.append(conclusion(tell, curve.rank(plan, habits)))
+  lines.append(conclusion(Grading(tell.biggest(plan, habits), curve.rank(plan, habits))))
   lines.join("\n")
 }

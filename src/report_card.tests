@@ -1,6 +1,8 @@
+import ./curve { Grade }
 import ./model
 import ./rules { Side, Week }
 import ./samples { habits_of, quirky_weeks, sample_plan, week_of }
+import ./tell { monday_tell }
 import ./timetable { Day, Timetable }
 
 // On Monday, the teacher's best mix is to test 25% of the time.
@@ -32,8 +34,7 @@ test "habits after the accusation have their own row, cost and tell" {
   expect card.contains("Thursday*   test 3     test 30%, wait 70%  1.08  cram")
 
   thursday = Situation { day: :thursday, has_accusation: false }
-  expect Tell(sample_plan(), habits_of(:teacher, [week, week, week]), thursday)
-    .description()
+  expect description(Tell(sample_plan(), habits_of(:teacher, [week, week, week]), thursday))
     .contains("on Thursday* you chose to test 3 times in 3.\nThe best mix does that 30% of")
 }
 
@@ -62,82 +63,6 @@ test "playing as the best mix does, as far as the card can show, isn't a tell" {
   expect card.contains("test 1, wait 3  test 25%, wait 75%") and not card.contains("biggest tell")
 }
 
-// The habits of a class that rested until `day`, and then made each move that many times.
-fn class_habits(day: Day, counts: [Size]) -> Habits {
-  rested = List.filled(Int(day), (Move.wait, Move.rest))
-  var weeks = List<Week>()
-  for at, move in [Move.cram, Move.rest, Move.accuse] {
-    weeks.append(List.filled(counts[at], week_of(rested + [(Move.test, move)])))
-  }
-
-  habits_of(:class, weeks)
-}
-
-type Sightings = Size where it <= 9
-
-test "no move is better to cut down on than the tell's" (
-  timetable: Timetable,
-  counts: [Sightings; 3],
-) {
-  plan = Plan(timetable)
-  today = Situation { day: each(Day.all[..4]), has_accusation: true }
-  habits = class_habits(today.day, counts)
-  if habits.cost_of(plan, today) == Fraction(0) { return }
-
-  habit = habits.seen(today) else panic("it has a cost")
-  best = plan.mix(today, :class)
-  excess = List.filled_by(3, at => habit.chance(at).minus(best.chance(at)))
-  overdone = [0, 1, 2].filter(at => excess[at].exceeds(Fraction(0)))
-  named = today.moves(:class)
-      .find_where(move => Tell(plan, habits, today).description().contains("chose to {move.name}"))
-    else panic("a tell names a move")
-  expect overdone.has(named)
-  [one, other] = overdone else return
-
-  // Giving the named move's excess to the third move takes more from a best opponent than giving
-  // the other's would, or as much.
-  var class = plan.strategy(:class)
-  class[today] = habit
-  expect model.best_teachers(timetable, class).any(teacher => {
-    leads = List.filled_by(3, at => {
-      var stubborn = copy class
-      stubborn[today] = Mix.only(at, 3)
-      model.average_lead(timetable, teacher, stubborn)
-    })
-
-    saved = List.filled_by(3, at => excess[at].times(leads[at].minus(leads[3 - one - other])))
-    not saved[one + other - named].exceeds(saved[named])
-  })
-}
-
-test "exactly a point over the best mix isn't a tell, since 37.5% and 38.5% are both shown as 38%" {
-  today = Situation { day: :thursday, has_accusation: true }
-  habits = class_habits(:thursday, [0, 123, 77])
-  habit = habits.seen(today) else panic("Thursday came up")
-  expect not is_visibly_overdone(Plan(Timetable.from_seed(0)), habits, today, habit)
-}
-
-test "two points over the best mix are enough for a tell" {
-  // The best mix rests on Monday 72% of the time.
-  plan = sample_plan()
-  expect costliest_situation(plan, class_habits(:monday, [0, 74, 26])) == rules.week_start
-  expect costliest_situation(plan, class_habits(:monday, [0, 72, 28])) is none
-}
-
-type Mondays = Int where 4 <= it <= 200
-
-test "a tell is a difference that the player can see" (timetable: Timetable, mondays: Mondays) {
-  plan = Plan(timetable)
-  best = plan.mix(rules.week_start, :class)
-  counts = List.filled_by(3, at => Size(best.chance(at).times(Fraction(mondays)).rounded()))
-  habits = class_habits(:monday, counts)
-  habit = habits.seen(rules.week_start) else panic("Monday came up")
-  if costliest_situation(plan, habits) is some(today) {
-    at = habits.culprit(plan, today)
-    expect habit.chance(at).percent() != best.chance(at).percent()
-  }
-}
-
 test "habits that give nothing away are said to, and a tie with a classmate counts for me" {
   card = teacher_card([])
   expect card.contains(
@@ -146,8 +71,10 @@ test "habits that give nothing away are said to, and a tie with a classmate coun
   expect card.contains("as 100 of 100 computers") and card.contains("Grade: A.")
 }
 
+type FewWeeks = Size where it <= 9
+
 // A term of best play, except that one side makes `quirk` on that day of the week if it may.
-data Term { seed: Int, weeks: Sightings, quirk: Move, day: Day }
+data Term { seed: Int, weeks: FewWeeks, quirk: Move, day: Day }
 
 // A term's card and its rank, and how often its tell's move was made and whether that stands out.
 data Reading { card: Text, rank: Size, tell: (Int, Bool)? }
@@ -190,37 +117,6 @@ test "a tell is put down to luck just when it doesn't stand out, and the grade i
   }
 }
 
-fn monday_tell(times: Int, sightings: Int, chance: Fraction) -> Tell {
-  Tell { today: rules.week_start, move: :rest, times, sightings, chance }
-}
-
-fn stands_out_in(times: Int, sightings: Int, tickets: Int, total: Int) -> Bool {
-  monday_tell(times, sightings, Fraction(tickets, total)).stands_out()
-}
-
-// In each of the first three pairs, the lower count is exactly 2.5 standard deviations too high.
-test stands_out_in {
-  13, 16, 1, 2                             => false
-  14, 16, 1, 2                             => true
-  10, 25, 1, 5                             => false
-  11, 25, 1, 5                             => true
-  500_001_250_000, 1_000_000_000_000, 1, 2 => false
-  500_001_250_001, 1_000_000_000_000, 1, 2 => true
-  1, 1000, 0, 1                            => true
-  0, 100, 1, 2                             => false
-}
-
-test "a tell stands out just when the model's does, for every small count and chance" {
-  for sightings in 1..=25 {
-    for times in 0..=sightings {
-      for tickets in 0..=20 {
-        expect stands_out_in(times, sightings, tickets, 20)
-          == model.stands_out(times, sightings, tickets, 20)
-      }
-    }
-  }
-}
-
 // How a card should end, from its line about the rank on.
 fn expected_ending(rank: Size, times: Int, stands_out: Bool) -> Text {
   grade = Grade.for_rank(rank)
@@ -236,11 +132,13 @@ test "at every rank, only a plain tell lowers the grade, and only an A or a B" {
   // Of 8 sightings, one is enough to stand out at a chance of 0, three at 1/10, and eight at 1/2.
   tickets = each(0, 1, 5)
   for times in 1..=8 {
-    tell = monday_tell(times, 8, Fraction(tickets, 10))
+    found = monday_tell(times, 8, Fraction(tickets, 10))
     stands_out = model.stands_out(times, 8, tickets, 10)
     for rank in 0..=100 {
-      expect conclusion(tell, rank).join("\n").ends_with(expected_ending(rank, times, stands_out))
-      expect conclusion(none, rank).join("\n").ends_with(expected_ending(rank, 0, false))
+      expect conclusion(Grading(found, rank))
+        .join("\n")
+        .ends_with(expected_ending(rank, times, stands_out))
+      expect conclusion(Grading(none, rank)).join("\n").ends_with(expected_ending(rank, 0, false))
     }
   }
 }
@@ -266,7 +164,7 @@ test "a cost is a number just where the day came up, and can against my best mix
   })
 
   habits = habits_of(side, [week_of(turns)])
-  costs = days_with_choices.map(today => {
+  costs = rules.days_with_choices.map(today => {
     if habits.seen(today) is none { return Text("-") }
     if not model.can_reach(side, plan.strategy(side), today) { return Text("n/a") }
     habits.cost_of(plan, today).decimal()

@@ -57,6 +57,9 @@ pub const situations: List<Situation> = Day.all
   .flat_map(day => [true, false].map(has_accusation => Situation { day, has_accusation }))
   .filter(situation => situation.day != :monday or situation.has_accusation)
 
+// Friday leaves no choice, and so has no habits.
+pub const days_with_choices: List<Situation> = situations.filter(today => today.day != :friday)
+
 pub fn Situation.allows(self, move: Move) -> Bool {
   // Friday leaves no choice, and on other days only a second accusation is barred.
   claim result
