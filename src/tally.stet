@@ -25,6 +25,8 @@ pub fn Tally.new(plan: Plan, player: Side, rival: Rival) -> Tally {
   claim result.adds_up(plan)
 
   split = Split()
+
+  // With no weeks there is no margin to explain. `add` goes on from here, a week at a time.
   proof skill.no_weeks_add_up(split, plan, player)
   Tally {
     player,
