@@ -38,7 +38,10 @@ None.
 - A line of nothing but spaces or tabs is empty. Before my first move, and at the question of sides,
   it's a wrong answer. Advice, wrong answers, a refused accusation and Friday don't change the move
   that it repeats.
-- The exit status is 0 even if I quit, 1 if the input can't be read, and 2 for a wrong option.
+- A repeated move, and each of the stand-in's, is announced. A second accusation in a week is
+  refused in the same words whether it's typed or repeated.
+- Nothing is read after I quit. The exit status is 0 even then, 1 if the input can't be read, and 2
+  for a wrong option.
 - If no week has begun there's no verdict, and if I played none to its end there's no report card.
 - Friday shows no chances, and so no lean.
 - The stand-in's turns count in skill and luck.

@@ -1,18 +1,19 @@
 # The Surprise Exam
 
-A teacher must hold one exam this week, but by Friday it would surprise nobody. Play the teacher or
-the class against a computer that has solved the week, and then read a report card on how your
-habits could have been exploited. It reads and prints whole lines.
+A teacher must hold one exam this week, but by Friday it would surprise nobody. This terminal game
+lets you practice being hard to predict. You play the teacher or the class against a computer that
+has worked out the *best mix*, which is how often to make each move on each day. At the end of the
+term, a report card shows how your habits could have been exploited.
 
     stet build                                   # writes tmp/main
     tmp/main                                     # asks for your side, and plays 8 weeks
     tmp/main --side class --weeks 3 --seed 7     # a seed repeats the timetable and the dice
     tmp/main --rival learner                     # a rival that punishes habits, and can be baited
-    tmp/main --seed 7 --key                      # only prints the best mix of days
+    tmp/main --seed 7 --key                      # only prints the best mixes
 
-## The game
-A seed gives each day a subject, whose *surprise* is worth 6 to 12, and a *fatigue* cost of 2 to 5.
-From Monday to Thursday, both sides choose in secret:
+## How to play
+Each day has a subject, whose *surprise* is worth 6 to 12 points, and a *fatigue* cost of 2 to 5.
+From Monday to Thursday, both sides choose in secret, and this table gives the points.
 
 | | The class rests | It crams | It accuses (once a week) |
 |-|-|-|-|
@@ -21,46 +22,80 @@ From Monday to Thursday, both sides choose in secret:
 
 The exam ends the week. If it's left until Friday it happens by itself, and scores nothing. *Par* is
 the teacher's average lead when both sides play their best. The teacher wins by finishing the term
-above par, and the class by holding the lead below it.
+above par, and the class by holding the lead below it. Finishing exactly on par is a draw.
 
-Type a move or its first letter, or `odds` (today's payoff table and its solution), `key`, `help` or
-`quit`. Those four work when you're asked your side too, and there the odds are Monday's.
+Type a move or its first letter. You can also type `odds` for today's payoff table and its solution,
+`key` for the whole week's best mixes, `help` or `quit`. Those four work when you're asked your side
+too, and there the odds are Monday's. Press Enter on an empty line to play your last move again,
+even from an earlier week. It counts as if you had typed it, so it can't accuse twice in one week.
 
-The usual rival is the *solver*, which plays the best mix. No way of playing beats par against it on
-average, even if you know its chances and choose when to quit, so a win takes some luck. A good
-grade takes being hard to read.
+### An example
+This command plays a term of one week.
 
-Press Enter on an empty line to play your last move again, even if you made it in an earlier week.
-It counts as if you had typed it, so it can't accuse twice in one week.
+    tmp/main --side teacher --weeks 1 --seed 3
 
-If you quit at a Monday's question, that week hasn't begun, and doesn't count. On a later day, a
-stand-in finishes the week with the likeliest moves of your side's best mix, and then the term is
-over. That week counts in the verdict, but the report card only covers those that you played out.
+It prints the rules, and then goes on as below. You type the two lines `wait` and `test`.
 
-You can only win if every week of the term counts, though the stand-in may finish the last one. If
-you leave sooner while you're ahead, you're told by how much, but it's no win. A loss or a draw
-stands whenever you leave.
+    This term's timetable:
+      Day        Subject    Surprise  Fatigue
+      Monday     Latin            10        3
+      Tuesday    Poetry            6        2
+      Wednesday  Biology           9        4
+      Thursday   Chemistry        11        5
+      Friday     History           0        -
 
-## The learner
-With `--rival learner`, the computer studies your finished weeks before each new one. Wherever it
-has seen you, it leans from its best mix toward the reply that the report card would give: 1/5 of
-the way for each time, and 4/5 at most. It only tells you after the turn, since `odds` and `key`
-still give the best mixes. Guess the lean and you can beat par on average. Play the best mix and
-you'll average par or better.
+    --- Week 1 of 1 ---
+    Monday: Latin (surprise 10, fatigue 3). The class has sealed its choice.
+      Do you test or wait?
+    wait
+      The teacher waits, and the class rests. No points.
+      The class's chances: cram 136661/346268 (39%), rest 209607/346268 (61%), accuse 0.
+    Tuesday: Poetry (surprise 6, fatigue 2). The class has sealed its choice.
+      Do you test or wait?
+    test
+      SURPRISE! The exam lands on a class that was resting. Teacher +6.
+      The class's chances: cram 10039/53272 (19%), rest 43233/53272 (81%), accuse 0.
+    After 1 week: teacher 6, class 0. The lead is 6, and par is 6.05.
 
-After the verdict, your margin over par is split in two. *Skill* is what your moves were worth
-against the learner's real chances, compared with best play. *Luck* is what its draws added.
+    The class wins. You missed par by 0.05.
 
-## The report card
-A habit's *cost* is what it alone would give away each week, to a rival who knows it. That assumes
-that you play the best mix on every other day, so the costs needn't add up to the rival's total
-gain. As the class, you can accuse sooner than the best mix ever does, and so come to a starred day
-that it never reaches. That day's cost is `n/a`, though its habit still counts in the total. A day
-that never came up shows `-`.
+    --- Report card for the teacher ---
+      Day         You chose  Best mix            Cost  Rival's reply
+      Monday      wait 1     test 23%, wait 77%  1.18  rest
+      Tuesday     test 1     test 25%, wait 75%  7.59  accuse
+      Tuesday*    -          test 25%, wait 75%     -  cram
+      Wednesday   -          test 29%, wait 71%     -  rest
+      Wednesday*  -          test 31%, wait 69%     -  cram
+      Thursday    -          test 24%, wait 76%     -  rest
+      Thursday*   -          test 31%, wait 69%     -  cram
+      * with the accusation already spent
+      Cost is what that habit alone gives away each week, to a rival who knows it.
 
-The card names your *biggest tell*: a move that you overdid. Say that you made it k times in n, and
-that its exact chance in the best mix is p. It *stands out* if k − np is more than
-2.5 × √(np(1 − p)).
+    A class that knew your habits and made those replies would gain 11.05 a week
+    on you: the lead would average -5.00, where par is 6.05.
+
+    Luck makes even the best mix look lopsided, so you're graded on a curve.
+    You were at least as hard to read as 40 of 100 computers that played that mix.
+    Grade: B. Hard to read.
+
+    To play this term again, use --seed 3.
+
+You surprised the class, but Poetry is only worth 6, so you fell just short of par.
+
+### Reading the report card
+Take Tuesday's row above. You reached that day once and chose to test, where the best mix tests 25%
+of the time. A class that knew this habit would gain 7.59 points a week from it alone, which is the
+habit's *cost*. The last column says that its best reply on Tuesday is to accuse. The row for
+`Tuesday*` is the same day with the accusation already spent. It never came up, so it shows `-`.
+
+A *habit* is how often you made each move in one row's situation. Its cost assumes that you play the
+best mix on every other day, so the costs needn't add up to the total gain below the table. As the
+class, you can accuse sooner than the best mix ever does, and so come to a starred day that it never
+reaches. That day's cost is `n/a`, though its habit still counts in the total.
+
+In a longer term, the card may name your *biggest tell*, which is a move that you overdid. Say that
+you made it k times in n, and that its exact chance in the best mix is p. It *stands out* if k − np
+is more than 2.5 × √(np(1 − p)).
 - If it doesn't stand out, and your grade is A, B or C, the card says that luck alone could explain
   it.
 - If it stands out, and k is at least 3, an A or a B becomes a C, and the card says why. Your rank
@@ -69,77 +104,63 @@ that its exact chance in the best mix is p. It *stands out* if k − np is more 
 These two are rules of thumb, and only look at the biggest tell. Luck can make a tell stand out, and
 a real habit may not, or may be passed over for a costlier one.
 
+### Leaving early
+You can type `quit` or end the input at any question. On a Monday, that week hasn't begun, and
+doesn't count. On a later day, a stand-in finishes the week with the likeliest moves of your side's
+best mix, taking the one that's listed first in a tie. That week ends the term. It counts in the
+verdict, but not on the report card.
+
+You can only win if every week of the term counts, though the stand-in may finish the last one. If
+you leave sooner while you're ahead, it's no win. A loss or a draw stands whenever you leave.
+
+### The two rivals
+The usual rival is the *solver*, which plays the best mix, so beating it takes some luck.
+
+The *learner* studies your finished weeks before each new one. Wherever it has seen you, it leans
+from its best mix toward the reply that the report card would give. It goes 1/5 of the way for each
+time that it has seen you there, and 4/5 at most. It only tells you after the turn, and `odds` and
+`key` still give the best mixes. If you guess the lean, you can beat par on average.
+
+Against the learner, the verdict is followed by your margin over par, split in two. *Skill* is what
+your moves were worth against its real chances, compared with best play. *Luck* is what its draws
+added.
+
+Of two replies that are as good, the learner leans toward the one that's listed first.
+
 ## How sure it is
-The proofs don't rule out a crash, and don't cover ending the program with Ctrl-C, which gives no
-verdict. To *quit* is to type `quit` or to end the input.
+What's *proved* holds for every game, and what's *tested* has only been tried on some. The proofs
+don't rule out a crash, and there's no verdict after Ctrl-C or input that can't be read. They also
+rely on three jobs that are only tested: reading your options and words, counting your habits, and
+putting the results into words and numbers.
 
-Several of the rules below rely on three jobs that are only tested: reading the options and the
-words that you type, counting your habits, and putting the results into words and numbers.
+**Is the score right?** It's proved that each week you begin is finished whenever you quit, with one
+exam and at most one accusation, and that its points follow the table and count once. The verdict is
+proved to follow the rules above, and skill and luck to add up to your margin before rounding. How
+they divide it is only tested. The arithmetic on fractions is proved exact, but lowest terms and the
+rounding of halves are only tested.
 
-**Proved**
-- Once a day of a week has been played, that week is finished and is in the verdict, whenever you
-  quit. If the input can't be read, there's no verdict at all.
-- A finished week has exactly one exam, on Friday at the latest, and at most one accusation.
-- Every turn scores what the table above says, so an expected exam scores nothing for the teacher.
-  The totals behind the standings and the verdict count each day of each finished week once.
-- The verdict is a win exactly when every week of the term counts and your side has beaten par.
-  Otherwise it's a loss if you're behind, a draw if you're on par, and no win if you left ahead.
-- Adding, subtracting, multiplying and dividing fractions are exact, and so is finding the larger.
-- The chances in a mix are exact fractions, never negative, that add up to one. A draw takes one
-  ticket from the random generator, and each choice holds exactly its share of the tickets.
-- Each day, the computer draws its move once, by its chances for that day, before your move is read.
-  The turn is played with that move and your side's, and both are allowed that day. The chances that
-  you're shown afterward come from the mix that it drew by.
-- The solver's chances are the best mix. The learner's are that mix, leaned as above. They depend
-  only on the timetable and your habits in earlier weeks, and are fixed before the week begins.
-- Against the learner, skill and luck add up to exactly the verdict's margin, before rounding.
-- From the start of a day until your side has moved, all that's printed comes from code that isn't
-  given the computer's choice, its dice or its leans.
-- At a move's question, a line of nothing but spaces or tabs plays your latest move of the term, if
-  that's allowed today, and never any other. That includes a last line with no line ending. Once
-  there's nothing left to read, you quit, and no move is repeated.
-- The stand-in only plays once you've quit, and no answer is read after that. It makes the likeliest
-  move of the day's best mix, whatever the computer has sealed. In a tie, it takes the one that the
-  question lists first.
-- A tell that stands out, with its move made three times or more, never comes with an A or a B. A
-  tell is put down to luck exactly when it doesn't stand out and the grade is A, B or C. Finding the
-  tell and your rank, working out whether it stands out, and putting the card together from them are
-  only tested.
-- Over an average week, the best mix gets par or better, on either side, whatever chances its
-  opponent has for each situation. So you can't beat par on average against the solver, and the
-  learner can't against your best mix. This rests on the check below.
-- If you drew each move at random, as often as your habits say, the report card's replies would
-  average the lead that it gives, and no other replies would do better.
+**Can the computer cheat?** It's proved that it draws once, before your move is read, by exact
+chances that add up to one, and then plays that move and shows those chances. Nothing that a day
+prints before your move can depend on its choice. The learner is proved to lean as described, from
+your earlier weeks alone. It's only tested that the dice are fair and move on after each draw, and
+that nothing else, such as the seed, gives a choice away. The same goes for how the learner breaks
+ties, and for a seed's first week having the same moves against both rivals.
 
-In the last two, a *situation* is a day and whether the accusation is spent, and each side's play
-depends on nothing else. That leaves two gaps:
-- Against the best mix, it's also no help to remember more, to hand over to the stand-in or to
-  choose when to end the term. That isn't proved, and the tests only try it within one week.
-- Your own moves may follow a pattern, such as always cramming on Wednesday after cramming on
-  Tuesday. The report card doesn't see that, and a rival who did could gain more than the card says.
+**Is the best mix really best?** It's proved to average par or better, on either side, whatever
+chances its opponent has in each situation. That rests on a check that runs each time a day is
+solved. The solver isn't proved to pass it, but slow/every_timetable.stet shows that it does for all
+215,040 timetables. It isn't proved that remembering more, or choosing when to quit, is no help
+against it, and the tests only try that within one week. The key's chances for the exam's day are
+only tested.
 
-src/best_play.stet defines the average, and src/ratio.stet the arithmetic.
+**Are my moves my own?** It's proved that an empty line plays your latest move, if that's allowed,
+and no other, and that the end of the input never does. It's proved that the stand-in only plays
+once you've quit, and makes the likeliest move. It's only tested that those moves read as if you had
+typed them, and that the stand-in's week is left off the card.
 
-**Checked each time that a table is solved**
-- Neither side can do better than the table's value against the other's mix. It's proved that the
-  check means that, but not that the solver's search always passes it. slow/every_timetable.stet
-  shows that it does for all 215,040 timetables.
-
-**Only tested**
-- That the stand-in's week is left off the report card, and otherwise reads as if you had typed its
-  moves.
-- That a player who remembers the week and may quit at any question averages par at best against
-  the solver. Every such way to play a week is tried against the game itself, on both sides of four
-  timetables.
-- How the margin is divided into skill and luck, against a model that plays the week forward.
-- That the learner takes the earlier of two replies that are as good, and that a seed's first week
-  has the same moves against both rivals.
-- That a term with repeated moves prints the same as one where they're typed, down to the learner's
-  leans, skill and luck and the report card, apart from the lines that say they were repeated.
-- That each rival makes its moves as often as the printed chances say, in terms of 20,000 weeks.
-- That nothing printed outside a day, such as the seed, gives a choice away.
-- That the dice move on after each draw, so that one day's choice doesn't give away the next.
-- The key's chances for the exam's day, against a model that plays the week forward.
-- That fractions are in lowest terms, and which way a half is rounded.
-- Each habit's cost. Which ones are `n/a` is tried against a model that plays the week forward.
-- The biggest tell, whether it stands out, and the rest of the grading.
+**Can I trust the report card?** If you drew each move at random, as often as your habits say, it's
+proved that its replies would average the lead that it gives, and that none would do better. It
+doesn't see patterns across days or weeks, so an opponent who did could gain more. Given your tell
+and your rank, it's proved that a tell that stands out, made three times or more, never gets an A or
+a B, and that luck is blamed exactly when the rule above says. Each cost or `n/a`, finding
+the tell, whether it stands out, your rank and the rest of the card are only tested.

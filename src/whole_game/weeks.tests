@@ -2,6 +2,55 @@
 import server/scenarios
 import /src/main { played, with_game }
 
+test "the example in README.md runs as it's shown" with scenarios {
+  with_game(() => {
+    expect played("--side teacher --weeks 1 --seed 3", "wait\ntest\n").ends_with("""
+      This term's timetable:
+        Day        Subject    Surprise  Fatigue
+        Monday     Latin            10        3
+        Tuesday    Poetry            6        2
+        Wednesday  Biology           9        4
+        Thursday   Chemistry        11        5
+        Friday     History           0        -
+
+      --- Week 1 of 1 ---
+      Monday: Latin (surprise 10, fatigue 3). The class has sealed its choice.
+        Do you test or wait?
+        The teacher waits, and the class rests. No points.
+        The class's chances: cram 136661/346268 (39%), rest 209607/346268 (61%), accuse 0.
+      Tuesday: Poetry (surprise 6, fatigue 2). The class has sealed its choice.
+        Do you test or wait?
+        SURPRISE! The exam lands on a class that was resting. Teacher +6.
+        The class's chances: cram 10039/53272 (19%), rest 43233/53272 (81%), accuse 0.
+      After 1 week: teacher 6, class 0. The lead is 6, and par is 6.05.
+
+      The class wins. You missed par by 0.05.
+
+      --- Report card for the teacher ---
+        Day         You chose  Best mix            Cost  Rival's reply
+        Monday      wait 1     test 23%, wait 77%  1.18  rest
+        Tuesday     test 1     test 25%, wait 75%  7.59  accuse
+        Tuesday*    -          test 25%, wait 75%     -  cram
+        Wednesday   -          test 29%, wait 71%     -  rest
+        Wednesday*  -          test 31%, wait 69%     -  cram
+        Thursday    -          test 24%, wait 76%     -  rest
+        Thursday*   -          test 31%, wait 69%     -  cram
+        * with the accusation already spent
+        Cost is what that habit alone gives away each week, to a rival who knows it.
+
+      A class that knew your habits and made those replies would gain 11.05 a week
+      on you: the lead would average -5.00, where par is 6.05.
+
+      Luck makes even the best mix look lopsided, so you're graded on a curve.
+      You were at least as hard to read as 40 of 100 computers that played that mix.
+      Grade: B. Hard to read.
+
+      To play this term again, use --seed 3.
+
+      """)
+  })
+}
+
 test "a class plays a week to Friday, and has only one accusation" with scenarios {
   with_game(() => {
     output = played("--seed 3 --weeks 1", "class\nrest\n CRAM \r\na\na\nr\n")
