@@ -4,7 +4,7 @@ import random { Rng }
 import ./fraction { Fraction }
 import ./habits { Habits }
 import ./plan { Plan }
-import ./rules { Side, Turn, Week }
+import ./rules { Side, Situation, Turn, Week }
 
 pub const classmates = 100
 
@@ -22,6 +22,9 @@ pub fn Grade.for_rank(rank: Size) -> Grade {
 }
 
 fn perfect_week(plan: Plan, edit dice: Rng) -> Week {
+  // Each side draws from its own best mix for the day.
+  claim before Situation.draw_move(today, side, mix, _) { mix == plan.mix(today, side) }
+
   var week = Week.new()
   while week.today is some(today) {
     teacher = today.draw_move(:teacher, plan.mix(today, :teacher), edit dice)
